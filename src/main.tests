@@ -1,0 +1,73 @@
+// These tests run the real main, and the real Python, on a simulated machine.
+import glue
+import server/scenarios { CommandResult, run_command, start_command }
+import ./old_notes { OldNotes }
+import ./shorthand { read_note }
+
+fn with_notes(notes: [u8], scene: fn()) {
+  scenarios.run(main, autostart: false, files: [("notes", notes)], scene)
+}
+
+fn refused(exit_code: u8, messages: [Str]) -> CommandResult {
+  CommandResult { exit_code, stderr: messages.map(message => "potsherd: {message}\n").join("") }
+}
+
+test "expand lists the notes in full" with scenarios {
+  with_notes("\u{feff}# Monday\r\n1041.1+.2~'57.3\r\n\r\nretract 1041.2 + .1", () => {
+    expect run_command("expand notes") == CommandResult {
+      stdout: "line 2: 1041.1 + 1041.2, 1041.2 ~ 1057.3\nline 4: retract 1041.2 + 1041.1\n",
+    }
+  })
+}
+
+test "every unreadable line is reported" with scenarios {
+  with_notes("1.1\n1.1 + .2\n.3 + .4\n", () => {
+    expect run_command("expand notes") == refused(2, [
+      "notes line 1, column 4: expected +, ~ or !",
+      "notes line 3, column 1: the first fragment needs its whole bag number",
+    ])
+  })
+}
+
+test "a file that can't be read is refused" with scenarios {
+  with_notes([0xff], () => {
+    expect run_command("expand x") == refused(2, [`"x": no such file or folder`])
+    expect run_command("expand notes") == refused(2, [`"notes": it isn't UTF-8 text`])
+  })
+}
+
+test "nothing is listed if the readers disagree" with scenarios {
+  OldNotes.read.answer_next(:ok([
+    read_note("1.1 ~ .2"),
+    none,
+    read_note("1.1 + .4"),
+    read_note(""),
+  ]))
+  with_notes("1.1 + .2\n1.1 + .3\n1.1 + .4\n1.1\n", () => {
+    expect run_command("expand notes") == refused(3, [
+      "notes line 1: the new reader reads 1.1 + 1.2, but the old one reads 1.1 ~ 1.2",
+      "notes line 2: the new reader reads 1.1 + 1.3, but the old one refuses it",
+      "notes line 4: the new reader refuses it, but the old one reads nothing",
+    ])
+  })
+}
+
+test "nothing is listed if the old reader fails" with scenarios {
+  with_notes("1.1 + .2\n", () => {
+    OldNotes.read.answer_next(:ok([]))
+    expect run_command("expand notes")
+      == refused(3, ["the old reader failed: it gave 0 answers for 1 line"])
+    OldNotes.read.answer_next(:failed(glue.LibraryError { message: "MemoryError" }))
+    expect run_command("expand notes") == refused(3, ["the old reader failed: MemoryError"])
+    OldNotes.read.answer_next(:malformed)
+    expect run_command("expand notes") == refused(3, ["the old reader failed: it didn't answer"])
+  })
+}
+
+test "lost output is reported" with scenarios {
+  with_notes("1.1 + .2\n", () => {
+    process = start_command("expand notes")
+    process.close_output()
+    expect process.wait_for_exit(1m) == 4
+  })
+}

@@ -1,0 +1,88 @@
+// A file of notes, one on each line, which both readers have read in the same way.
+import ./note { Note }
+import ./old_notes { OldNotes }
+import ./refusal { Refusal, refuse_if_any }
+import ./shorthand
+
+// `notes[i]` is what `lines[i]` says.
+pub type Notebook { lines: List<Text>, pub readonly notes: List<Note> }
+
+pub fn Notebook.read(text: Str) -> Notebook {
+  // **The readers agree.** The notes are what the new reader reads, and what the old one answered.
+  claim if succeeds {
+    text.lines().map(line => new_reading(line)) == result.notes.map(note => some(note))
+  }
+
+  claim if succeeds {
+    any OldNotes.read(_) returned answer {
+      answer is :ok(by_old) and by_old == result.notes.map(note => some(note))
+    }
+  }
+
+  lines = text.lines()
+  readings = lines.map(line => new_reading(line))
+  require_agreement(readings, old_readings(lines))
+  if readings.has(none) {
+    fail Refusal { cause: :bad_input, messages: mistakes(lines) }
+  }
+
+  notes = readings.map(reading => reading else panic("an unreadable line was refused"))
+  Notebook { lines: lines.map(line => copy line), notes }
+}
+
+fn new_reading(line: Str) -> Note? {
+  some(shorthand.read_note(line)) catch _ { none }
+}
+
+fn mistakes(lines: [Str]) -> List<Text> {
+  var messages = List<Text>()
+  for at, line in lines {
+    _ = shorthand.read_note(line) catch e {
+      messages.push("notes line {at + 1}, column {e.column}: {e.mistake.message}")
+    }
+  }
+
+  messages
+}
+
+fn old_readings(lines: [Str]) -> List<Note?> {
+  why = match OldNotes.read(lines) {
+    :ok(readings) if readings.size == lines.size => return readings
+    :ok(readings) =>
+      "it gave {readings.size.with_noun("answer")} for {lines.size.with_noun("line")}"
+    :failed(error) => "{error.message}"
+    :timed_out | :canceled | :malformed => "it didn't answer"
+  }
+
+  fail Refusal { cause: :readers, messages: ["the old reader failed: {why}"] }
+}
+
+fn require_agreement(by_new: [Note?], by_old: [Note?]) {
+  require by_new.size == by_old.size
+  claim succeeds == (by_new == by_old)
+
+  var differences = List<Text>()
+  for at, reading in by_new {
+    if reading != by_old[at] {
+      differences.push(
+        "notes line {at + 1}: the new reader {verdict(reading)}, but the old one {verdict(by_old[at])}"
+      )
+    }
+  }
+
+  refuse_if_any(:readers, differences)
+}
+
+fn verdict(reading: Note?) -> Text {
+  if reading is some(note) { "reads {note}" } else { "refuses it" }
+}
+
+// Lists what each note says in full, retracted or not.
+pub fn Notebook.expanded(self) -> Text {
+  var text = ""
+  for at, note in @notes {
+    if not note.statements.is_empty() { text.add("line {at + 1}: {note}\n") }
+  }
+
+  text
+}
