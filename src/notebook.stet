@@ -2,6 +2,7 @@
 import ./note { Note }
 import ./old_notes { OldNotes }
 import ./refusal { Refusal, refuse_if_any }
+import ./retractions { Entry }
 import ./shorthand
 
 // `notes[i]` is what `lines[i]` says.
@@ -75,6 +76,17 @@ fn require_agreement(by_new: [Note?], by_old: [Note?]) {
 
 fn verdict(reading: Note?) -> Text {
   if reading is some(note) { "reads {note}" } else { "refuses it" }
+}
+
+pub fn Notebook.entries(self) -> List<Entry> {
+  var entries = List<Entry>()
+  for at, note in @notes {
+    for statement in note.statements {
+      entries.push(Entry { line: at + 1, is_retraction: note.is_retraction, statement })
+    }
+  }
+
+  entries
 }
 
 // Lists what each note says in full, retracted or not.
