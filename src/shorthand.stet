@@ -35,6 +35,13 @@ pub fn read_note(line: Str) -> Note {
   }
 }
 
+// Reads a fragment that stands alone, and so has its whole bag number.
+pub fn read_fragment(text: Str) -> Fragment? {
+  var scanner = scan.new(text)
+  fragment = next_fragment(edit scanner, none) catch _ { return none }
+  if scanner.is_at_end() { fragment } else { none }
+}
+
 fn next_relation(edit scanner: Scanner) -> Relation {
   for relation in Relation.all {
     if scanner.eat(relation.sign) { return relation }
