@@ -1,0 +1,163 @@
+// Gathers fragments into groups. Here a fragment is its position in the finds list.
+import graph
+import ./finds { Find }
+import ./note { Fragment, Relation }
+import ./refusal { refuse_if_any }
+import ./retractions { Entry }
+
+// A statement that stands, about two fragments in the finds list.
+pub data Link { line: Int, left: Size, relation: Relation, right: Size }
+
+spec fn stands_for(link: Link, entry: Entry, finds: [Find]) -> Bool {
+  link.line == entry.line
+    and link.relation == entry.statement.relation
+    and finds.get(link.left)?.fragment == entry.statement.left
+    and finds.get(link.right)?.fragment == entry.statement.right
+}
+
+// Refuses a statement about a fragment that isn't listed, or about a fragment and itself.
+pub fn links_between(finds: [Find], entries: [Entry]) -> List<Link> {
+  claim if succeeds {
+    result.size == entries.size and all_within(result, finds.size)
+  }
+
+  claim if succeeds {
+    every at, entry in entries { stands_for(result[at], entry, finds) }
+  }
+
+  var positions = Map<Fragment, Size>()
+  for position, find in finds {
+    invariant every fragment, at in positions { finds.get(at)?.fragment == fragment }
+
+    positions[find.fragment] = position
+  }
+
+  refuse_if_any(:bad_input, mistakes(entries, positions))
+  entries.map(entry => Link {
+    line: entry.line,
+    left: positions[entry.statement.left],
+    relation: entry.statement.relation,
+    right: positions[entry.statement.right],
+  })
+}
+
+fn mistakes(entries: [Entry], positions: Map<Fragment, Size>) -> List<Text> {
+  var messages = List<Text>()
+  for entry in entries {
+    (left, right) = (entry.statement.left, entry.statement.right)
+    place = "notes line {entry.line}"
+    for fragment in [left, right] {
+      if not positions.has(fragment) {
+        messages.push("{place}: {fragment} isn't in the finds list")
+      }
+    }
+
+    if left == right { messages.push("{place}: {left} is on both sides of a sign") }
+  }
+
+  messages.dedup()
+  messages
+}
+
+pub spec fn all_within(links: [Link], count: Int) -> Bool {
+  every link in links { link.left < count and link.right < count }
+}
+
+// Whether these fragments could be carried off on a tray without parting any join.
+pub spec fn parts_no_join(tray: Set<Size>, links: [Link]) -> Bool {
+  every link in links {
+    link.relation != :joins or tray.has(link.left) == tray.has(link.right)
+  }
+}
+
+// Returns, for each fragment, the first fragment of its group.
+fn leaders_of(count: Size, links: [Link]) -> List<Size> {
+  proved require all_within(links, count)
+  claim result.size == count
+  claim every link in links {
+    link.relation != :joins or result[link.left] == result[link.right]
+  }
+
+  claim every tray: Set<Size> {
+    if parts_no_join(tray, links) {
+      every fragment in 0..count { tray.has(result[fragment]) == tray.has(fragment) }
+    }
+  }
+
+  var sets = graph.UnionFind.new()
+  for at, link in links {
+    invariant every done in links[..at] {
+      done.relation != :joins or sets.smallest_in_set(done.left) == sets.smallest_in_set(done.right)
+    }
+
+    invariant every tray: Set<Size> {
+      if parts_no_join(tray, links) {
+        every fragment in 0..count {
+          tray.has(sets.smallest_in_set(fragment)) == tray.has(fragment)
+        }
+      }
+    }
+
+    if link.relation == :joins { _ = sets.union(link.left, link.right) }
+  }
+
+  sets.labels(count)
+}
+
+// A vessel, or a fragment that nothing joins. `links` are the statements between its members.
+pub data Group { members: List<Size>, links: List<Link> }
+
+// Returns the groups in order of their first fragments.
+pub fn gather(count: Size, links: [Link]) -> List<Group> {
+  proved require all_within(links, count)
+
+  // **One group each.** Every fragment is in exactly one group, and is there once.
+  claim every fragment in 0..count {
+    any group in result { group.members.has(fragment) }
+  }
+
+  claim every a in 0..result.size {
+    every b in 0..result.size {
+      a == b or every fragment in result[a].members { not result[b].members.has(fragment) }
+    }
+  }
+
+  claim every group in result {
+    group.members.size > 0 and every fragment in group.members {
+      fragment < count and group.members.count(each => each == fragment) == 1
+    }
+  }
+
+  // **Joins hold.** No join runs from one group to another.
+  claim every group in result {
+    every link in links {
+      link.relation != :joins or group.members.has(link.left) == group.members.has(link.right)
+    }
+  }
+
+  // **Only joins merge.** No part of a group can be taken from the rest without parting a join.
+  claim every group in result {
+    every tray: Set<Size> {
+      if parts_no_join(tray, links) {
+        every fragment in group.members { tray.has(fragment) == tray.has(group.members[0]) }
+      }
+    }
+  }
+
+  // A group has all the statements between its members, and no others.
+  claim every group in result {
+    links.all(
+      link => group.links.has(link)
+        == (group.members.has(link.left) and group.members.has(link.right))
+    ) and group.links.all(link => links.has(link))
+  }
+
+  leaders = leaders_of(count, links)
+  members =
+    List.filled_by(count, fragment => Size(fragment)).group_by(fragment => leaders[fragment])
+  inside = links
+    .filter(link => leaders[link.left] == leaders[link.right])
+    .group_by(link => leaders[link.left])
+  members.entry_list()
+    .map(entry => Group { members: entry.value, links: inside.get(entry.key) else [] })
+}

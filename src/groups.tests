@@ -1,0 +1,34 @@
+import ./finds { read_finds }
+import ./notebook { Notebook }
+import ./refusal { Refusal }
+
+fn links_of(notes: Str) -> List<Link> {
+  finds = read_finds("fragment,layer,clay,rim\n1.0,,,\n1.1,,,\n1.2,,,\n1.3,,,\n1.4,,,\n")
+  links_between(finds, Notebook.read(notes).entries())
+}
+
+fn members_of(notes: Str) -> Text { "{gather(5, links_of(notes)).map(group => group.members)}" }
+
+test "joins gather fragments, even through others" {
+  expect members_of("") == "[[0], [1], [2], [3], [4]]"
+  expect members_of("1.4 + .2\n1.3 + .0\n1.2 + .3") == "[[0, 2, 3, 4], [1]]"
+}
+
+test "nothing but a join merges groups, and nothing parts them" {
+  expect members_of("1.0 ~ .1 ~ .2 ! .3 + .4 ! .3") == "[[0], [1], [2], [3, 4]]"
+}
+
+test "a group has the statements between its members, in order" {
+  groups = gather(5, links_of("1.0 ! .2\n1.2 + .1\n1.1 ~ .3\n1.3 + .4\n1.1 + .0"))
+  expect groups.map(group => group.links.map(link => link.line)) == [[1, 2, 5], [4]]
+}
+
+test "a statement has to be about two listed fragments" {
+  expect links_of("1.0 + .9 + .1\n1.2 ~ .2") fails Refusal {
+    cause: :bad_input,
+    messages: [
+      "notes line 1: 1.9 isn't in the finds list",
+      "notes line 2: 1.2 is on both sides of a sign",
+    ],
+  }
+}
