@@ -1,13 +1,18 @@
+// potsherd vessels FINDS NOTES
 // potsherd expand NOTES
 import cli
 import io
 import system
+import ./assembly { Assembly }
+import ./finds { read_finds }
 import ./notebook { Notebook }
 import ./refusal { Refusal }
+import ./report { report }
 
-// Reads pottery mending notes.
+// Reads pottery mending notes, and gathers the fragments into vessels.
 type Command =
-  | expand(notes: cli.File)  // list what each note says in full
+  | vessels(finds: cli.File, notes: cli.File)  // list vessels, contradictions and linked layers
+  | expand(notes: cli.File)                    // list what each note says in full
 
 Command is cli.Cli
 
@@ -23,6 +28,10 @@ fn print(text: Str) {
 
 fn run(command: Command) -> u8 {
   match command {
+    :vessels(finds, notes) => {
+      entries = Notebook.read(read_text(notes)).entries()
+      print(report(Assembly.of(read_finds(read_text(finds)), entries)))
+    }
     :expand(notes) => print(Notebook.read(read_text(notes)).expanded())
   }
 

@@ -4,8 +4,10 @@ import server/scenarios { CommandResult, run_command, start_command }
 import ./old_notes { OldNotes }
 import ./shorthand { read_note }
 
+const finds_list = "fragment,layer,clay,rim\n1.1,a,grey,60\n1.2,a,grey,40\n1.3,b,grey,5\n"
+
 fn with_notes(notes: [u8], scene: fn()) {
-  scenarios.run(main, autostart: false, files: [("notes", notes)], scene)
+  scenarios.run(main, autostart: false, files: [("finds", finds_list), ("notes", notes)], scene)
 }
 
 fn refused(exit_code: u8, messages: [Str]) -> CommandResult {
@@ -17,6 +19,20 @@ test "expand lists the notes in full" with scenarios {
     expect run_command("expand notes") == CommandResult {
       stdout: "line 2: 1041.1 + 1041.2, 1041.2 ~ 1057.3\nline 4: retract 1041.2 + 1041.1\n",
     }
+  })
+}
+
+test "vessels lists the groups" with scenarios {
+  with_notes("1.1 + .2 ~ .3\n", () => {
+    result = run_command("vessels finds notes")
+    expect result.exit_code == 0 and result.stdout.contains("\n    1.1, 1.2\n")
+  })
+}
+
+test "a note about an unlisted fragment is refused" with scenarios {
+  with_notes("1.1 + .7\n", () => {
+    expect run_command("vessels finds notes")
+      == refused(2, ["notes line 1: 1.7 isn't in the finds list"])
   })
 }
 
@@ -44,7 +60,7 @@ test "nothing is listed if the readers disagree" with scenarios {
     read_note(""),
   ]))
   with_notes("1.1 + .2\n1.1 + .3\n1.1 + .4\n1.1\n", () => {
-    expect run_command("expand notes") == refused(3, [
+    expect run_command(each("expand notes", "vessels finds notes")) == refused(3, [
       "notes line 1: the new reader reads 1.1 + 1.2, but the old one reads 1.1 ~ 1.2",
       "notes line 2: the new reader reads 1.1 + 1.3, but the old one refuses it",
       "notes line 4: the new reader refuses it, but the old one reads nothing",

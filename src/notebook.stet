@@ -5,8 +5,8 @@ import ./refusal { Refusal, refuse_if_any }
 import ./retractions { Entry }
 import ./shorthand
 
-// `notes[i]` is what `lines[i]` says.
-pub type Notebook { lines: List<Text>, pub readonly notes: List<Note> }
+// It has a note for every line, even a blank one.
+pub type Notebook { pub readonly notes: List<Note> }
 
 pub fn Notebook.read(text: Str) -> Notebook {
   // **The readers agree.** The notes are what the new reader reads, and what the old one answered.
@@ -28,7 +28,7 @@ pub fn Notebook.read(text: Str) -> Notebook {
   }
 
   notes = readings.map(reading => reading else panic("an unreadable line was refused"))
-  Notebook { lines: lines.map(line => copy line), notes }
+  Notebook { notes }
 }
 
 fn new_reading(line: Str) -> Note? {
