@@ -30,7 +30,9 @@ fn run(command: Command) -> u8 {
   match command {
     :vessels(finds, notes) => {
       entries = Notebook.read(read_text(notes)).entries()
-      print(report(Assembly.of(read_finds(read_text(finds)), entries)))
+      assembly = Assembly.of(read_finds(read_text(finds)), entries)
+      print(report(assembly))
+      if assembly.has_contradictions() { return 1 }
     }
     :expand(notes) => print(Notebook.read(read_text(notes)).expanded())
   }

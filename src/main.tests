@@ -29,6 +29,13 @@ test "vessels lists the groups" with scenarios {
   })
 }
 
+test "a contradiction gives the whole report, and exit code 1" with scenarios {
+  with_notes(each("1.1 + .2 + .3", "1.1 + .2 ! .1", "retract 1.1 + .2"), () => {
+    result = run_command("vessels finds notes")
+    expect result.exit_code == 1 and result.stderr == "" and result.stdout.starts_with("Vessels")
+  })
+}
+
 test "a note about an unlisted fragment is refused" with scenarios {
   with_notes("1.1 + .7\n", () => {
     expect run_command("vessels finds notes")

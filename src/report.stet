@@ -2,12 +2,14 @@
 import printf
 import ./assembly { Assembly }
 import ./finds { Percent }
+import ./groups { Link }
 import ./vessel { Vessel }
 
 pub fn report(assembly: Assembly) -> Text {
   [
     section("Vessels", vessel_lines(assembly)),
     section("Unjoined fragments", unjoined_lines(assembly)),
+    section("Contradictions", contradiction_lines(assembly)),
   ].join("\n")
 }
 
@@ -24,7 +26,7 @@ fn vessel_lines(assembly: Assembly) -> List<Text> {
   for vessel in assembly.vessels {
     if vessel.is_unjoined() { continue }
     fragments = vessel.members.map(member => "{assembly.finds[member].fragment}")
-    lines.push("{name(assembly, vessel)}: {details(vessel)}")
+    lines.push("{flagged_name(assembly, vessel)}: {details(vessel)}")
     lines.push("  {fragments.join(", ")}")
   }
 
@@ -35,6 +37,49 @@ fn unjoined_lines(assembly: Assembly) -> List<Text> {
   assembly.vessels
     .filter(vessel => vessel.is_unjoined())
     .map(vessel => "{name(assembly, vessel)}: {details(vessel)}")
+}
+
+fn contradiction_lines(assembly: Assembly) -> List<Text> {
+  var lines = List<Text>()
+  for vessel in assembly.vessels {
+    if vessel.is_flagged() { lines.append(flag_lines(assembly, vessel)) }
+  }
+
+  for entry in assembly.stray_retractions {
+    lines.push("line {entry.line} retracts {entry.statement}, which no earlier line says")
+  }
+
+  lines
+}
+
+fn flag_lines(assembly: Assembly, vessel: Vessel) -> List<Text> {
+  members = vessel.members.map(member => assembly.finds[member])
+  var lines: List<Text> = [name(assembly, vessel)]
+  if vessel.has_excess_rim() {
+    shares =
+      members.filter(find => find.rim > 0).map(find => "{find.fragment} has {percent(find.rim)}")
+    lines.push("  has more than one full rim, {percent(vessel.rim)}: {shares.join(", ")}")
+  }
+
+  if vessel.mixes_clays() {
+    clays = members.filter_map(find => find.clay.map(clay => "{find.fragment} is {clay}"))
+    lines.push("  mixes clays: {clays.join(", ")}")
+  }
+
+  for link in vessel.exclusions {
+    lines.push("  has fragments that can't share a pot, by {cited(assembly, link)}")
+  }
+
+  lines.push("  was formed by")
+  for link in vessel.joins { lines.push("    {cited(assembly, link)}") }
+  lines
+}
+
+// This gives the statement and not its whole line, part of which may have been retracted.
+fn cited(assembly: Assembly, link: Link) -> Text { "line {link.line}: {assembly.statement(link)}" }
+
+fn flagged_name(assembly: Assembly, vessel: Vessel) -> Text {
+  "{name(assembly, vessel)}{if vessel.is_flagged() { " (flagged)" } else { "" }}"
 }
 
 // A vessel is named after its first fragment, so that other vessels' notes never rename it.

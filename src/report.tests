@@ -35,3 +35,40 @@ test "a name can't forge a line of the report" {
   expect lines_under("Unjoined", ["1.1,\"a\nb\",\x1b[2J,100"], [])
     == ["fragment 1.1: rim 100%; clay \u{fffd}[2J; layer a\u{fffd}b"]
 }
+
+test "exactly one rim is fine, and the least bit more is flagged with its joins" {
+  notes = ["1.1 + .2 + .9", "1.3 + .2 ~ .1", "1.4 + .3", "retract 1.2 + .9"]
+  finds = ["1.1,,,33.33", "1.2,,,", "1.3,,,33.33"]
+  expect lines_under("Contradictions", finds + ["1.4,,,33.34"], notes) == ["none"]
+  expect lines_under("Contradictions", finds + ["1.4,,,33.35"], notes) == [
+    "vessel 1.1",
+    "  has more than one full rim, 100.01%: 1.1 has 33.33%, 1.3 has 33.33%, 1.4 has 33.35%",
+    "  was formed by",
+    "    line 1: 1.1 + 1.2",
+    "    line 2: 1.3 + 1.2",
+    "    line 3: 1.4 + 1.3",
+  ]
+}
+
+test "a fragment's rim counts once, however often it's joined" {
+  expect lines_under("Contradictions", ["1.1,,,60", "1.2,,,40"], ["1.1 + .2 + .1 + .2"]) == ["none"]
+}
+
+test "faults are found through a fragment in between" {
+  (finds, notes) = (["1.1,,grey,", "1.2,,,", "1.3,,red,"], ["1.3 ! .1", "1.1 + .2 + .3"])
+  expect lines_under("Vessels", finds, notes)[0]
+    == "vessel 1.1 (flagged): rim 0%; clays grey, red; layer unknown"
+  expect lines_under("Contradictions", finds, notes) == [
+    "vessel 1.1",
+    "  mixes clays: 1.1 is grey, 1.3 is red",
+    "  has fragments that can't share a pot, by line 1: 1.3 ! 1.1",
+    "  was formed by",
+    "    line 2: 1.1 + 1.2",
+    "    line 2: 1.2 + 1.3",
+  ]
+}
+
+test "a retraction that misses its join is listed" {
+  expect lines_under("Contradictions", ["1.1,,,", "1.2,,,"], ["1.1 + .2", "retract 1.1 + .3"])
+    == ["line 2 retracts 1.1 + 1.3, which no earlier line says"]
+}
