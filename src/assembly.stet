@@ -2,6 +2,7 @@
 import ./finds { Find }
 import ./groups { Link, gather, links_between }
 import ./note { Statement }
+import ./resemblance { Resemblance, resemblances }
 import ./retractions { Entry, standing, strays }
 import ./vessel { Vessel, has_two_clays, is_over_one_rim }
 
@@ -9,6 +10,7 @@ pub type Assembly {
   pub readonly finds: List<Find>,
   pub readonly links: List<Link>,
   pub readonly vessels: List<Vessel>,
+  pub readonly resemblances: List<Resemblance>,
   pub readonly stray_retractions: List<Entry>,
 }
   // **Always flagged.** A vessel is flagged if it can't be one pot, and only then.
@@ -55,7 +57,13 @@ pub fn Assembly.of(finds: [Find], entries: [Entry]) -> Assembly {
     }
   }
 
-  Assembly { finds, links, vessels, stray_retractions: strays(entries) }
+  Assembly {
+    finds,
+    links,
+    vessels,
+    resemblances: resemblances(vessels, links),
+    stray_retractions: strays(entries),
+  }
 }
 
 pub fn Assembly.statement(self, link: Link) -> Statement {
@@ -67,5 +75,7 @@ pub fn Assembly.statement(self, link: Link) -> Statement {
 }
 
 pub fn Assembly.has_contradictions(self) -> Bool {
-  @vessels.any(vessel => vessel.is_flagged()) or not @stray_retractions.is_empty()
+  @vessels.any(vessel => vessel.is_flagged())
+    or @resemblances.any(each => each.is_contradicted())
+    or not @stray_retractions.is_empty()
 }

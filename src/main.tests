@@ -23,14 +23,14 @@ test "expand lists the notes in full" with scenarios {
 }
 
 test "vessels lists the groups" with scenarios {
-  with_notes("1.1 + .2 ~ .3\n", () => {
+  with_notes("1.1 + .2\n", () => {
     result = run_command("vessels finds notes")
     expect result.exit_code == 0 and result.stdout.contains("\n    1.1, 1.2\n")
   })
 }
 
 test "a contradiction gives the whole report, and exit code 1" with scenarios {
-  with_notes(each("1.1 + .2 + .3", "1.1 + .2 ! .1", "retract 1.1 + .2"), () => {
+  with_notes(each("1.1 + .2 + .3", "1.1 + .2 ~ .3", "1.1 + .2 ! .1", "retract 1.1 + .2"), () => {
     result = run_command("vessels finds notes")
     expect result.exit_code == 1 and result.stderr == "" and result.stdout.starts_with("Vessels")
   })

@@ -3,12 +3,14 @@ import printf
 import ./assembly { Assembly }
 import ./finds { Percent }
 import ./groups { Link }
+import ./resemblance { Objection, Resemblance }
 import ./vessel { Vessel }
 
 pub fn report(assembly: Assembly) -> Text {
   [
     section("Vessels", vessel_lines(assembly)),
     section("Unjoined fragments", unjoined_lines(assembly)),
+    section("Resemblances between groups", resemblance_lines(assembly)),
     section("Contradictions", contradiction_lines(assembly)),
   ].join("\n")
 }
@@ -26,7 +28,7 @@ fn vessel_lines(assembly: Assembly) -> List<Text> {
   for vessel in assembly.vessels {
     if vessel.is_unjoined() { continue }
     fragments = vessel.members.map(member => "{assembly.finds[member].fragment}")
-    lines.push("{flagged_name(assembly, vessel)}: {details(vessel)}")
+    lines.push("{name(assembly, vessel)}{mark(vessel.is_flagged())}: {details(vessel)}")
     lines.push("  {fragments.join(", ")}")
   }
 
@@ -39,10 +41,25 @@ fn unjoined_lines(assembly: Assembly) -> List<Text> {
     .map(vessel => "{name(assembly, vessel)}: {details(vessel)}")
 }
 
+fn resemblance_lines(assembly: Assembly) -> List<Text> {
+  assembly.resemblances.map(each => { "{described(assembly, each)}{mark(each.is_contradicted())}" })
+}
+
+fn described(assembly: Assembly, resemblance: Resemblance) -> Text {
+  left = name(assembly, assembly.vessels[resemblance.left])
+  right = name(assembly, assembly.vessels[resemblance.right])
+  "{left} may belong with {right}, by {cited(assembly, resemblance.link)}"
+}
+
 fn contradiction_lines(assembly: Assembly) -> List<Text> {
   var lines = List<Text>()
   for vessel in assembly.vessels {
     if vessel.is_flagged() { lines.append(flag_lines(assembly, vessel)) }
+  }
+
+  for resemblance in assembly.resemblances {
+    if resemblance.is_contradicted() { lines.push(described(assembly, resemblance)) }
+    for objection in resemblance.objections { lines.push("  but {reason(assembly, objection)}") }
   }
 
   for entry in assembly.stray_retractions {
@@ -75,11 +92,19 @@ fn flag_lines(assembly: Assembly, vessel: Vessel) -> List<Text> {
   lines
 }
 
+fn reason(assembly: Assembly, objection: Objection) -> Text {
+  match objection {
+    :excess_rim(rim) => "together they have more than one full rim, {percent(rim)}"
+    :different_clay => "their clays differ"
+    :excluded(link) => "they can't share a pot, by {cited(assembly, link)}"
+  }
+}
+
 // This gives the statement and not its whole line, part of which may have been retracted.
 fn cited(assembly: Assembly, link: Link) -> Text { "line {link.line}: {assembly.statement(link)}" }
 
-fn flagged_name(assembly: Assembly, vessel: Vessel) -> Text {
-  "{name(assembly, vessel)}{if vessel.is_flagged() { " (flagged)" } else { "" }}"
+fn mark(is_flagged: Bool) -> Str {
+  if is_flagged { " (flagged)" } else { "" }
 }
 
 // A vessel is named after its first fragment, so that other vessels' notes never rename it.

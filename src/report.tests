@@ -72,3 +72,23 @@ test "a retraction that misses its join is listed" {
   expect lines_under("Contradictions", ["1.1,,,", "1.2,,,"], ["1.1 + .2", "retract 1.1 + .3"])
     == ["line 2 retracts 1.1 + 1.3, which no earlier line says"]
 }
+
+test "a resemblance is listed, unless joins have settled it" {
+  (finds, notes) = (["1.1,,grey,50", "1.2,,,", "1.3,,grey,50"], ["1.1 + .2 ~ .1", "1.3 ~ .2"])
+  expect lines_under("Resemblances", finds, notes)
+    == ["fragment 1.3 may belong with vessel 1.1, by line 2: 1.3 ~ 1.2"]
+  expect lines_under("Contradictions", finds, notes) == ["none"]
+}
+
+test "a resemblance is checked against the whole of both vessels" {
+  finds = ["1.1,,grey,60", "1.2,,,", "1.3,,,", "1.4,,red,45"]
+  notes = ["1.1 + .2 ~ .3 + .4", "1.4 ! .1"]
+  resemblance = "vessel 1.1 may belong with vessel 1.3, by line 1: 1.2 ~ 1.3"
+  expect lines_under("Resemblances", finds, notes) == ["{resemblance} (flagged)"]
+  expect lines_under("Contradictions", finds, notes) == [
+    resemblance,
+    "  but together they have more than one full rim, 105%",
+    "  but their clays differ",
+    "  but they can't share a pot, by line 2: 1.4 ! 1.1",
+  ]
+}
