@@ -3,6 +3,7 @@ import printf
 import ./assembly { Assembly }
 import ./finds { Percent }
 import ./groups { Link }
+import ./layers { linked_layers }
 import ./resemblance { Objection, Resemblance }
 import ./vessel { Vessel }
 
@@ -12,6 +13,7 @@ pub fn report(assembly: Assembly) -> Text {
     section("Unjoined fragments", unjoined_lines(assembly)),
     section("Resemblances between groups", resemblance_lines(assembly)),
     section("Contradictions", contradiction_lines(assembly)),
+    section("Layers linked by joins", layer_lines(assembly)),
   ].join("\n")
 }
 
@@ -28,7 +30,7 @@ fn vessel_lines(assembly: Assembly) -> List<Text> {
   for vessel in assembly.vessels {
     if vessel.is_unjoined() { continue }
     fragments = vessel.members.map(member => "{assembly.finds[member].fragment}")
-    lines.push("{name(assembly, vessel)}{mark(vessel.is_flagged())}: {details(vessel)}")
+    lines.push("{marked_name(assembly, vessel)}: {details(vessel)}")
     lines.push("  {fragments.join(", ")}")
   }
 
@@ -100,11 +102,22 @@ fn reason(assembly: Assembly, objection: Objection) -> Text {
   }
 }
 
+fn layer_lines(assembly: Assembly) -> List<Text> {
+  linked_layers(assembly.vessels).map(linked => {
+    names = linked.vessels.map(position => marked_name(assembly, assembly.vessels[position]))
+    "{labeled("layer", linked.layers)}: {names.join(", ")}"
+  })
+}
+
 // This gives the statement and not its whole line, part of which may have been retracted.
 fn cited(assembly: Assembly, link: Link) -> Text { "line {link.line}: {assembly.statement(link)}" }
 
 fn mark(is_flagged: Bool) -> Str {
   if is_flagged { " (flagged)" } else { "" }
+}
+
+fn marked_name(assembly: Assembly, vessel: Vessel) -> Text {
+  "{name(assembly, vessel)}{mark(vessel.is_flagged())}"
 }
 
 // A vessel is named after its first fragment, so that other vessels' notes never rename it.

@@ -92,3 +92,14 @@ test "a resemblance is checked against the whole of both vessels" {
     "  but they can't share a pot, by line 2: 1.4 ! 1.1",
   ]
 }
+
+test "joins link layers, even through an unstratified fragment" {
+  finds = ["1.1,10,,", "1.2,,,", "1.3,11,,", "2.1,10,,70", "2.2,9,,70", "3.1,9,,", "3.2,10,,"]
+  expect lines_under("Layers", finds, ["1.1 + .2 + .3", "2.1 + .2", "3.1 + .2"])
+    == ["layers 9, 10: vessel 2.1 (flagged), vessel 3.1", "layers 10, 11: vessel 1.1"]
+}
+
+test "no layers are linked by a resemblance, a retracted join, or a join in one layer" {
+  notes = ["1.1 + .2 ~ .3 + .1", "retract 1.1 + .3"]
+  expect lines_under("Layers", ["1.1,a,,", "1.2,a,,", "1.3,b,,"], notes) == ["none"]
+}
