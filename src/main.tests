@@ -1,6 +1,7 @@
 // These tests run the real main, and the real Python, on a simulated machine.
 import glue
 import server/scenarios { CommandResult, run_command, start_command }
+import ./model { Dig, Line, Piece, Step }
 import ./old_notes { OldNotes }
 import ./shorthand { read_note }
 
@@ -93,4 +94,28 @@ test "lost output is reported" with scenarios {
     process.close_output()
     expect process.wait_for_exit(1m) == 4
   })
+}
+
+test "the report matches a plain model's" (dig: Dig) with scenarios {
+  (stdout, has_contradictions) = dig.report()
+  scenarios.run(
+    main,
+    autostart: false,
+    files: [("finds", dig.finds()), ("notes", dig.notes())],
+    () => {
+      expect run_command("vessels finds notes")
+        == CommandResult { exit_code: if has_contradictions { 1 } else { 0 }, stdout }
+    },
+  )
+}
+
+fn report_on(dig: Dig, notes: Str) -> Text {
+  report(Assembly.of(read_finds(dig.finds()), Notebook.read(notes).entries()))
+}
+
+test "a retracted join leaves no trace in the report" (dig: Dig, left: Piece, step: Step) {
+  join = Line { is_retraction: false, left, sign: :joins, step }
+  others = Dig { ..dig, lines: dig.lines.filter(line => not line.is_like(join)) }.notes()
+  expect report_on(dig, "{join.statement()}\n{others}retract {join.statement()}")
+    == report_on(dig, "\n{others}")
 }
