@@ -1,0 +1,12 @@
+#!/bin/sh
+# Runs the built program, $PROGRAM, on the example that README.md shows.
+set -eu
+example=$(dirname "$0")/../example
+
+code=0
+"$PROGRAM" vessels "$example/finds.csv" "$example/notes.txt" > report || code=$?
+test "$code" = 1
+diff "$example/report.txt" report
+
+# Python's examples in the module's own documentation have to stay true too.
+python3 -B -m doctest "$example/../python/join_notes.py"
