@@ -53,6 +53,13 @@ test "every unreadable line is reported" with scenarios {
   })
 }
 
+test "a comment can't swallow notes whose lines end with CR alone" with scenarios {
+  with_notes("# Monday\r1.1 + .2\r", () => {
+    expect run_command("vessels finds notes")
+      == refused(2, ["notes line 1: a line has to end with LF or CR LF, and not CR alone"])
+  })
+}
+
 test "a file that can't be read is refused" with scenarios {
   with_notes([0xff], () => {
     expect run_command("expand x") == refused(2, [`"x": no such file or folder`])

@@ -21,6 +21,7 @@ pub fn Notebook.read(text: Str) -> Notebook {
   }
 
   lines = text.lines()
+  refuse_bare_returns(lines)
   readings = lines.map(line => new_reading(line))
   require_agreement(readings, old_readings(lines))
   if readings.has(none) {
@@ -29,6 +30,15 @@ pub fn Notebook.read(text: Str) -> Notebook {
 
   notes = readings.map(reading => reading else panic("an unreadable line was refused"))
   Notebook { notes }
+}
+
+// An editor may show a carriage return as a line break. To the readers it isn't one, so a comment
+// before it would silently swallow the notes after it.
+fn refuse_bare_returns(lines: [Str]) {
+  if lines.find_where(line => line.has('\r')) is some(at) {
+    message: Text = "notes line {at + 1}: a line has to end with LF or CR LF, and not CR alone"
+    fail Refusal { cause: :bad_input, messages: [message] }
+  }
 }
 
 fn new_reading(line: Str) -> Note? {
