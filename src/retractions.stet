@@ -62,12 +62,7 @@ pub proof fn retracted_has_no_effect(without: [Entry], with_it: [Entry], at: Siz
 
   claim standing(with_it) == standing(without)
 
-  spec (before, after) = (with_it[..at], with_it[at + 1..])
-  prove with_it == before + [with_it[at]] + after
   filter_same(without, entry => stands(entry, without), entry => stands(entry, with_it))
-  filter_join(before, after, entry => stands(entry, with_it))
-  filter_join(before + [with_it[at]], after, entry => stands(entry, with_it))
-  filter_join(before, [with_it[at]], entry => stands(entry, with_it))
 }
 
 // Returns the retractions of what no earlier line says. Such a one is probably mistyped, and has
