@@ -16,3 +16,24 @@
 4. A retracted join has no effect on the result.
 5. A group that mixes clays, or holds two fragments that can't share a pot, is always flagged.
 6. No result comes from a note that the old reader and the new one read differently.
+
+## Other rules
+- Exactly one full rim isn't flagged. A share has at most two decimals, and is never rounded.
+- Bags and pieces are numbers of up to 18 digits, so 041.01 is 41.1, and 41.10 is another piece.
+- An abbreviation has to be shorter than the bag number before it, and never carries: after 1099,
+  `'01` is 1001. It doesn't reach back to an earlier line.
+- A statement that was retracted can be made again on a later line.
+- Retracting what no earlier line says is a contradiction. Retracting something twice isn't.
+- A standing statement about an unlisted fragment, or about a fragment and itself, is refused. A
+  retracted one isn't, so such a slip can be retracted. An unreadable line has to be edited.
+- Both files are UTF-8, and their lines end with LF or CR LF.
+- A fragment that's in the finds list twice is refused. Other columns and blank rows are ignored.
+- Clays and layers are compared as they're spelled, including case, apart from spaces around them.
+  An unknown clay conflicts with none.
+- A resemblance between two groups is a contradiction if both have some rim and together they have
+  more than one, if both have known clays and share none, or if a note says that they can't share a
+  pot (the first such note is cited). Each is judged alone, since resemblance isn't transitive.
+- A resemblance inside one vessel isn't listed.
+- Layers are linked if one vessel has fragments from each, even through an unstratified fragment.
+  A flagged vessel links its layers too, and is marked there.
+- A vessel is named after its lowest fragment. Vessels are listed in that order.
