@@ -67,6 +67,14 @@ test "a file that can't be read is refused" with scenarios {
   })
 }
 
+test "the old reader is given every line as it was written" with scenarios {
+  with_notes("# Monday\r\n\n 1.1+.2\t# worn\nretract 1.2 + .1 ", () => {
+    expect run_command(each("expand notes", "vessels finds notes")).exit_code == 0
+    expect OldNotes.read.calls.map(call => call.args.lines.join("|"))
+      == ["# Monday|| 1.1+.2\t# worn|retract 1.2 + .1 "]
+  })
+}
+
 test "nothing is listed if the readers disagree" with scenarios {
   OldNotes.read.answer_next(:ok([
     read_note("1.1 ~ .2"),

@@ -9,15 +9,25 @@ import ./shorthand
 pub type Notebook { pub readonly notes: List<Note> }
 
 pub fn Notebook.read(text: Str) -> Notebook {
-  // **The readers agree.** The notes are what the new reader reads, and what the old one answered.
+  // **The readers agree.** The notes are what the new reader reads, and what the old one answered
+  // when it was given the same lines, whole.
   claim if succeeds {
     text.lines().map(line => new_reading(line)) == result.notes.map(note => some(note))
   }
 
+  claim before OldNotes.read(given) { given == text.lines() }
   claim if succeeds {
     any OldNotes.read(_) returned answer {
       answer is :ok(by_old) and by_old == result.notes.map(note => some(note))
     }
+  }
+
+  // **Good notes are read.** A refusal takes a bad line, or an old reader that didn't agree.
+  claim if fails {
+    text.lines().any(line => line.has('\r') or new_reading(line) is none)
+      or any OldNotes.read(_) returned answer {
+        not (answer is :ok(by_old) and by_old == text.lines().map(line => new_reading(line)))
+      }
   }
 
   lines = text.lines()
