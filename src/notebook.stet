@@ -98,10 +98,29 @@ fn verdict(reading: Note?) -> Text {
   if reading is some(note) { "reads {note}" } else { "refuses it" }
 }
 
+spec fn is_noted(entry: Entry, notes: [Note]) -> Bool {
+  1 <= entry.line <= notes.size
+    and notes[entry.line - 1].is_retraction == entry.is_retraction
+    and notes[entry.line - 1].statements.has(entry.statement)
+}
+
 pub fn Notebook.entries(self) -> List<Entry> {
+  // **No statement is lost or made up,** and each has the number of its line.
+  claim every entry: Entry { result.has(entry) == is_noted(entry, @notes) }
+
   var entries = List<Entry>()
   for at, note in @notes {
-    for statement in note.statements {
+    invariant every entry: Entry { entries.has(entry) == is_noted(entry, @notes[..at]) }
+
+    for done, statement in note.statements {
+      invariant every entry: Entry {
+        entries.has(entry)
+          == (is_noted(entry, @notes[..at])
+            or (entry.line == at + 1
+              and entry.is_retraction == note.is_retraction
+              and note.statements[..done].has(entry.statement)))
+      }
+
       entries.push(Entry { line: at + 1, is_retraction: note.is_retraction, statement })
     }
   }
