@@ -29,14 +29,12 @@ pub fn read_finds(text: Str) -> List<Find> {
 }
 
 fn read_rows(text: Str, edit finds: List<Find>, edit mistakes: List<Text>) {
-  var rows = csv.named_reader(text, ','), first_lines = Map<Fragment, Int>()
-  rows.rename_columns(name => name.trim().lower_ascii())
-  missing = columns.filter(column => not rows.names.has(column))
-  refuse_if_any(:bad_input, missing.map(column => "the finds list has no column named {column}"))
+  var rows = csv.reader(text, ','), first_lines = Map<Fragment, Int>()
+  names = if next_filled(edit rows) { column_names(rows.row) } else { [] }
+  refuse_if_any(:bad_input, header_mistakes(names))
 
-  while rows.next() {
-    if rows.row.all(cell => cell.is_blank()) { continue }
-    find = read_row(rows) catch e {
+  while next_filled(edit rows) {
+    find = read_row(names, rows.row) catch e {
       mistakes.push("finds line {rows.line}: {e.why}")
       continue
     }
@@ -50,18 +48,44 @@ fn read_rows(text: Str, edit finds: List<Find>, edit mistakes: List<Text>) {
   }
 }
 
-fn read_row(rows: csv.Reader) -> Find {
-  fragment = shorthand.read_fragment(cell(rows, "fragment") else "")
+// Moves to the next row that isn't blank, and returns whether there was one.
+fn next_filled(edit rows: csv.Reader) -> Bool {
+  while rows.next() {
+    if is_filled(rows.row) { return true }
+  }
+
+  false
+}
+
+fn is_filled(row: [Text]) -> Bool { row.any(cell => not cell.is_blank()) }
+
+fn column_names(header: [Text]) -> List<Text> { header.map(name => name.trim().lower_ascii()) }
+
+fn header_mistakes(names: [Text]) -> List<Text> {
+  columns.filter_map(column => match names.count(name => name == column) {
+    0 => some("the finds list has no column named {column}")
+    1 => none
+    else => some("the finds list has more than one column named {column}")
+  })
+}
+
+fn read_row(names: [Text], row: [Text]) -> Find {
+  if row.size != names.size {
+    fail BadRow { why: "{csv.ErrorKind.wrong_cell_count.message()}" }
+  }
+
+  fragment = shorthand.read_fragment(cell(names, row, "fragment") else "")
     else fail BadRow { why: "expected a fragment, such as 1041.3" }
-  rim = read_rim(cell(rows, "rim") else "0")
+  rim = read_rim(cell(names, row, "rim") else "0")
     else fail BadRow { why: "rim has to be a percentage from 0 to 100, with at most two decimals" }
-  Find { fragment, layer: cell(rows, "layer"), clay: cell(rows, "clay"), rim }
+  Find { fragment, layer: cell(names, row, "layer"), clay: cell(names, row, "clay"), rim }
 }
 
 fn read_rim(text: Str) -> RimShare? { RimShare.of(try Percent.read(text)) }
 
 // Returns none for a blank cell.
-fn cell(rows: csv.Reader, column: Str) -> Text? {
-  text = unicode.trim(rows.get(column) else panic("the header was checked"))
+fn cell(names: [Text], row: [Text], column: Str) -> Text? {
+  at = names.find_where(name => name == column) else panic("the header was checked")
+  text = unicode.trim(row[at])
   if text.is_empty() { none } else { text }
 }

@@ -18,8 +18,25 @@ test "columns are found by name, and others are ignored" {
     == [Find { fragment: Fragment { bag: 1, piece: 1 }, layer: "2", clay: "red, coarse", rim: 5 }]
   expect mistakes_in("fragment,rim\n")
     == ["the finds list has no column named layer", "the finds list has no column named clay"]
-  expect mistakes_in("fragment,layer,clay,rim,Rim\n1.1,a,b,5,90\n").size == 1
+  expect mistakes_in("fragment,layer,clay,rim,Rim\n1.1,a,b,5,90\n")
+    == ["the finds list has more than one column named rim"]
   expect not mistakes_in("").is_empty()
+}
+
+test "other columns may share a name" {
+  expect read_finds("note,fragment,layer,clay,rim,Note\nx,1.1,a,b,5,y\n")
+    == read_finds("{header}1.1,a,b,5\n")
+}
+
+test "a blank row is ignored, however many cells it has and wherever it is" {
+  blank = each("", " ", ",", ", ,\t,", ",,,,,,", `""`)
+  expect read_finds("{blank}\n{header}{blank}\n1.1,a,b,5\n{blank}\n1.2,a,b,5\n{blank}")
+    == read_finds("{header}1.1,a,b,5\n1.2,a,b,5\n")
+}
+
+test "a row with anything in it has to name its fragment" {
+  expect mistakes_in("layer,clay,rim,note,fragment\n{each("a,,,,", ",b,,,", ",,5,,", ",,,x,")}")
+    == ["finds line 2: expected a fragment, such as 1041.3"]
 }
 
 test "a share of rim is never rounded or clamped" {
@@ -34,4 +51,49 @@ test "every bad row is reported" {
     "finds line 5: 1.1 is already on line 2",
     "finds line 6: {csv.ErrorKind.wrong_cell_count.message()}",
   ]
+}
+
+test "mistakes have their own lines, after a row of the wrong size and up to a stray quote" {
+  expect mistakes_in("\n{header}1.1,a,b,0,0\n1.2,\"a\nb\",c,0\n,\n1.2,a,b,0\n1.3,3\",b,0\n") == [
+    "finds line 3: {csv.ErrorKind.wrong_cell_count.message()}",
+    "finds line 7: 1.2 is already on line 4",
+    "finds line 8: {csv.ErrorKind.bare_quote.message()}",
+  ]
+}
+
+type Column = fragment | layer | clay | rim | weight
+type Name = Int where 0 <= it <= 2
+type Hundredths = Int where 0 <= it <= 100_00
+data Row { bag: u8, layer: Name?, clay: Name?, rim: Hundredths?, is_blank: Bool }
+
+// Each has to be quoted or trimmed, or looks like a comment.
+const cell_texts: List<Text> = [`"pit 4, ""top"""`, " Grey ", "#3"]
+const cell_names: List<Text> = [`pit 4, "top"`, "Grey", "#3"]
+
+fn Row.cell(self, piece: Int, column: Column) -> Text {
+  if @is_blank { return "" }
+  match column {
+    :fragment => "{@bag}.{piece}"
+    :layer => @layer.map(name => cell_texts[name]) else ""
+    :clay => @clay.map(name => cell_texts[name]) else ""
+    :rim => @rim.map(rim => "{rim / 100}.{(rim % 100).zero_pad(2)}") else ""
+    :weight => ""
+  }
+}
+
+test "every row becomes its find, in any order of columns" (rows: List<Row>, ranks: [u8; 5]) {
+  order = Column.all.sorted_by(column => ranks[Int(column)])
+  var text = order.map(column => column.name).join(","), expected = List<Find>()
+  for piece, row in rows {
+    text.add("\n{order.map(column => row.cell(piece, column)).join(",")}")
+    if row.is_blank { continue }
+    expected.push(Find {
+      fragment: Fragment { bag: row.bag, piece },
+      layer: row.layer.map(name => cell_names[name]),
+      clay: row.clay.map(name => cell_names[name]),
+      rim: Percent.units(row.rim else 0),
+    })
+  }
+
+  expect read_finds(text) == expected.sorted_by(find => find.fragment.bag)
 }
