@@ -2,7 +2,7 @@
 import csv
 import unicode
 import ./note { Fragment }
-import ./refusal { Refusal, refuse_if_any }
+import ./refusal { Refusal }
 import ./shorthand
 
 // It's exact, so that shares which make just one rim never seem to make more.
@@ -17,33 +17,121 @@ data BadRow { why: Text }
 
 const columns: List<Text> = ["fragment", "layer", "clay", "rim"]
 
-// Returns the finds in order of bag and piece. No fragment is there twice.
-pub fn read_finds(text: Str) -> List<Find> {
-  var finds = List<Find>(), mistakes = List<Text>()
-  read_rows(text, edit finds, edit mistakes) catch csv.ParseError(e) {
-    mistakes.push("finds line {e.line}: {e.kind.message()}")
+// Lowest fragment first, so no fragment is there twice.
+pub spec fn are_in_order(finds: [Find]) -> Bool {
+  every later in 0..finds.size {
+    every earlier in 0..later { finds[earlier].fragment < finds[later].fragment }
   }
-
-  refuse_if_any(:bad_input, mistakes)
-  finds.sorted_by(find => find.fragment)
 }
 
-fn read_rows(text: Str, edit finds: List<Find>, edit mistakes: List<Text>) {
+pub fn read_finds(text: Str) -> List<Find> {
+  claim succeeds == (filled_rows(text) returns rows and finds_in(rows) is not none)
+  claim if succeeds {
+    finds_in(filled_rows(text)) == result and are_in_order(result)
+  }
+
+  rows = filled_rows(text) catch _ { fail refusal(text) }
+  finds_in(rows) else fail refusal(text)
+}
+
+fn filled_rows(text: Str) -> List<List<Text>> {
+  // **Only blank rows are skipped.**
+  claim succeeds == (csv.rows(text, ',') returns _)
+  claim if succeeds {
+    result == csv.rows(text, ',').filter(row => not every cell in row { cell.is_blank() })
+  }
+
+  var rows = csv.rows(text, ',')
+  rows.retain(row => is_filled(row))
+  rows
+}
+
+// The first row is the header. Returns none if the list has a mistake.
+fn finds_in(rows: [List<Text>]) -> List<Find>? {
+  // **No find is lost or made up.** Each row below the header gives one, and they all differ.
+  claim if result is some(finds) { finds.size == rows.size - 1 and are_in_order(finds) }
+  claim if result is some(finds) {
+    every at in 1..rows.size {
+      find_in(column_names(rows[0]), rows[at]) is some(find) and finds.has(find)
+    }
+  }
+
+  claim if result is some(finds) {
+    every find in finds {
+      any at in 1..rows.size { find_in(column_names(rows[0]), rows[at]) == find }
+    }
+  }
+
+  // **A good list is read.** A refusal takes a bad header, a bad row or a fragment listed twice.
+  claim if result is none and rows.size > 0 {
+    names = column_names(rows[0])
+    not header_mistakes(names).is_empty() or any at in 1..rows.size {
+      find_in(names, rows[at]) is none or any earlier in 1..at {
+        find_in(names, rows[earlier])?.fragment == find_in(names, rows[at])?.fragment
+      }
+    }
+  }
+
+  names = column_names(try rows.first())
+  if not header_mistakes(names).is_empty() { return none }
+
+  var finds = List<Find>()
+  for at in 1..rows.size {
+    invariant finds.size == at - 1
+    invariant every done in 1..at { find_in(names, rows[done]) == finds[done - 1] }
+
+    finds.push(try find_in(names, rows[at]))
+  }
+
+  sorted_if_distinct(finds)
+}
+
+fn sorted_if_distinct(take finds: List<Find>) -> List<Find>? {
+  claim (result is not none) == (old finds).all_distinct(find => find.fragment)
+  claim if result is some(sorted) { is_permutation(sorted, old finds) and are_in_order(sorted) }
+
+  var sorted = finds
+  sorted.sort_by(find => find.fragment)
+  proof permutation_distinct(sorted, old finds, find => find.fragment)
+  for at, find in sorted {
+    invariant are_in_order(sorted[..at])
+
+    if at > 0 and sorted[at - 1].fragment == find.fragment { return none }
+  }
+
+  sorted
+}
+
+fn find_in(names: [Text], row: [Text]) -> Find? {
+  some(read_row(names, row)) catch _ { none }
+}
+
+// Reads a list that has mistakes again, to say which lines they're on.
+fn refusal(text: Str) -> Refusal {
+  var messages = List<Text>()
+  add_mistakes(text, edit messages) catch e {
+    messages.push("finds line {e.line}: {e.kind.message()}")
+  }
+
+  Refusal { cause: :bad_input, messages }
+}
+
+fn add_mistakes(text: Str, edit messages: List<Text>) {
   var rows = csv.reader(text, ','), first_lines = Map<Fragment, Int>()
   names = if next_filled(edit rows) { column_names(rows.row) } else { [] }
-  refuse_if_any(:bad_input, header_mistakes(names))
+  messages.append(header_mistakes(names))
+  if not messages.is_empty() { return }
 
   while next_filled(edit rows) {
     find = read_row(names, rows.row) catch e {
-      mistakes.push("finds line {rows.line}: {e.why}")
+      messages.push("finds line {rows.line}: {e.why}")
       continue
     }
 
     if first_lines.get(find.fragment) is some(line) {
-      mistakes.push("finds line {rows.line}: {find.fragment} is already on line {line}")
+      messages.push("finds line {rows.line}: {find.fragment} is already on line {line}")
     } else {
       first_lines[find.fragment] = rows.line
-      finds.push(find)
     }
   }
 }

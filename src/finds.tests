@@ -97,3 +97,24 @@ test "every row becomes its find, in any order of columns" (rows: List<Row>, ran
 
   expect read_finds(text) == expected.sorted_by(find => find.fragment.bag)
 }
+
+type Piece = Int where 0 <= it <= 5
+
+// A refused list is read a second time for its messages, and the two readings have to agree.
+test "a list is refused just when it has bad rows, and names them" (rows: List<(Piece, Bool)>) {
+  var text = "{header}", good = List<Piece>(), bad_lines = List<Text>()
+  for at, (piece, has_bad_rim) in rows {
+    text.add("1.{piece},a,b,{if has_bad_rim { 101 } else { 100 }}\n")
+    if has_bad_rim or good.has(piece) {
+      bad_lines.push("finds line {at + 2}")
+    } else {
+      good.push(piece)
+    }
+  }
+
+  if bad_lines.is_empty() {
+    expect read_finds(text).size == rows.size
+  } else {
+    expect mistakes_in(text).map(message => copy message.cut(':').0) == bad_lines
+  }
+}
