@@ -28,6 +28,7 @@
   retracted one isn't, so such a slip can be retracted. An unreadable line has to be edited.
 - Both files are UTF-8, and their lines end with LF or CR LF.
 - A fragment that's in the finds list twice is refused. Other columns and blank rows are ignored.
+- A finds list with `"` as a ditto mark is refused, since to CSV two of them quote the rows between.
 - Clays and layers are compared as they're spelled, including case, apart from spaces around them.
   An unknown clay conflicts with none.
 - A resemblance between two groups is a contradiction if both have some rim and together they have

@@ -162,11 +162,24 @@ fn read_row(names: [Text], row: [Text]) -> Find {
     fail BadRow { why: "{csv.ErrorKind.wrong_cell_count.message()}" }
   }
 
+  if row.any(cell => is_between_ditto_marks(cell, names.size)) {
+    fail BadRow { why: `a ditto mark (") would hide the rows after it, so write the cell in full` }
+  }
+
   fragment = shorthand.read_fragment(cell(names, row, "fragment") else "")
     else fail BadRow { why: "expected a fragment, such as 1041.3" }
   rim = read_rim(cell(names, row, "rim") else "0")
     else fail BadRow { why: "rim has to be a percentage from 0 to 100, with at most two decimals" }
   Find { fragment, layer: cell(names, row, "layer"), clay: cell(names, row, "clay"), rim }
+}
+
+// Two ditto marks in one column are valid CSV. They quote the end of one row and the start of a
+// later one as a single cell, and the later row's find would vanish.
+fn is_between_ditto_marks(cell: Str, column_count: Size) -> Bool {
+  cell.has('\n')
+    and cell.count(",") >= column_count - 1
+    and cell.first_bytes(1) is "," | "\r" | "\n"
+    and cell.last_bytes(1) is "," | "\n"
 }
 
 fn read_rim(text: Str) -> RimShare? { RimShare.of(try Percent.read(text)) }

@@ -39,6 +39,22 @@ test "a row with anything in it has to name its fragment" {
     == ["finds line 2: expected a fragment, such as 1041.3"]
 }
 
+test "ditto marks can't hide a row" {
+  lines = each(
+    ["fragment,layer,clay,rim", `1.1,",b,5`, `1.2,",b,5`],
+    ["fragment,layer,clay,rim,note", `1.1,a,b,5,"`, "1.2,a,b,5,worn", `1.3,a,b,5,"`],
+    ["trench,fragment,layer,clay,rim", `",1.1,a,b,5`, `",1.2,a,b,5`],
+  )
+
+  expect mistakes_in(lines.join(each("\n", "\r\n")))
+    == [`finds line 2: a ditto mark (") would hide the rows after it, so write the cell in full`]
+}
+
+test "a description may have several lines" {
+  note = each("worn,\nburnt, pitted, thin, flaking,\n", "\nworn\n", ",,,,")
+  expect read_finds("fragment,layer,clay,rim,note\n1.1,a,b,5,\"{note}\"").size == 1
+}
+
 test "a share of rim is never rounded or clamped" {
   expect mistakes_in("{header}1.1,a,b,{each("100.01", "-1", "33.333", "half", "50%")}")
     == ["finds line 2: rim has to be a percentage from 0 to 100, with at most two decimals"]
