@@ -1,9 +1,12 @@
 // Puts the finds and the notes together.
-import ./finds { Find }
-import ./groups { Link, gather, links_between }
+import ./finds { Find, are_in_order }
+import ./groups {
+  Group, Link, all_within, gather, has_its_links, keeps_joins_whole, is_about_two_finds,
+  links_between,
+}
 import ./note { Statement }
 import ./resemblance { Resemblance, resemblances }
-import ./retractions { Entry, standing, strays }
+import ./retractions { Entry, standing, stands, strays }
 import ./vessel { Vessel, has_two_clays, is_over_one_rim }
 
 pub type Assembly {
@@ -13,29 +16,42 @@ pub type Assembly {
   pub readonly resemblances: List<Resemblance>,
   pub readonly stray_retractions: List<Entry>,
 }
+  // **One position each.** So what's proved of a position in `finds` is true of its fragment.
+  claim are_in_order(@finds)
+
   // **Always flagged.** A vessel is flagged if it can't be one pot, and only then.
   claim every vessel in @vessels {
-    vessel.is_flagged()
-      == (is_over_one_rim(vessel.members, @finds)
-        or has_two_clays(vessel.members, @finds)
-        or any link in @links {
-          link.relation == :excludes
-            and vessel.members.has(link.left)
-            and vessel.members.has(link.right)
-        })
+    vessel.is_flagged() == cannot_be_one_pot(vessel.members, @finds, @links)
   }
 
   // **With its notes.** A vessel has every standing join of its fragments, and no other.
-  claim every vessel in @vessels {
-    every link in @links {
-      vessel.joins.has(link) == (link.relation == :joins and vessel.members.has(link.left))
-    }
+  claim every vessel in @vessels { has_its_joins(vessel, @links) }
+
+spec fn cannot_be_one_pot(members: [Size], finds: [Find], links: [Link]) -> Bool {
+  is_over_one_rim(members, finds) or has_two_clays(members, finds) or has_exclusion(members, links)
+}
+
+spec fn has_exclusion(members: [Size], links: [Link]) -> Bool {
+  any link in links {
+    link.relation == :excludes and members.has(link.left) and members.has(link.right)
   }
-  claim every vessel in @vessels {
-    every join in vessel.joins { @links.has(join) }
+}
+
+spec fn has_its_joins(vessel: Vessel, links: [Link]) -> Bool {
+  every link: Link {
+    vessel.joins.has(link)
+      == (links.has(link) and link.relation == :joins and vessel.members.has(link.left))
   }
+}
 
 pub fn Assembly.of(finds: [Find], entries: [Entry]) -> Assembly {
+  proved require are_in_order(finds)
+
+  // **Good notes are accepted.** Only a statement that stands can be refused, and only for this.
+  claim succeeds == every entry in entries {
+    if stands(entry, entries) { is_about_two_finds(entry.statement, finds) }
+  }
+
   // The vessels are the groups that these finds and the standing statements make.
   claim if succeeds {
     result.finds == finds and result.links == links_between(finds, standing(entries))
@@ -47,22 +63,49 @@ pub fn Assembly.of(finds: [Find], entries: [Entry]) -> Assembly {
   }
 
   links = links_between(finds, standing(entries))
-  vessels = gather(finds.size, links).map(group => Vessel.of(group, finds))
-  prove every vessel in vessels {
-    if vessel.exclusions.size > 0 {
-      links.has(vessel.exclusions[0])
-        and vessel.exclusions[0].relation == :excludes
-        and vessel.members.has(vessel.exclusions[0].left)
-        and vessel.members.has(vessel.exclusions[0].right)
-    }
-  }
-
+  vessels = vessels_of(finds, links)
   Assembly {
     finds,
     links,
     vessels,
     resemblances: resemblances(vessels, links),
     stray_retractions: strays(entries),
+  }
+}
+
+fn vessels_of(finds: [Find], links: [Link]) -> List<Vessel> {
+  proved require all_within(links, finds.size)
+  claim result.map(vessel => vessel.members)
+    == gather(finds.size, links).map(group => group.members)
+  claim every vessel in result {
+    vessel.is_flagged() == cannot_be_one_pot(vessel.members, finds, links)
+  }
+
+  claim every vessel in result { has_its_joins(vessel, links) }
+
+  groups = gather(finds.size, links)
+  vessels = groups.map(group => Vessel.of(group, finds))
+  prove every at, vessel in vessels {
+    vessel.is_flagged() == cannot_be_one_pot(vessel.members, finds, links)
+      and has_its_joins(vessel, links)
+  } by {
+    sorts_its_links(groups[at], vessel, links)
+  }
+
+  vessels
+}
+
+proof fn sorts_its_links(group: Group, vessel: Vessel, links: [Link]) {
+  require has_its_links(group, links), keeps_joins_whole(group.members, links)
+  require vessel.members == group.members
+  require vessel.joins == group.links.filter(link => link.relation == :joins)
+  require vessel.exclusions == group.links.filter(link => link.relation == :excludes)
+  claim has_its_joins(vessel, links)
+  claim vessel.exclusions.is_empty() != has_exclusion(vessel.members, links)
+
+  prove vessel.exclusions.is_empty() or group.links.has(vessel.exclusions[0])
+  prove every link in links {
+    link.relation != :excludes or vessel.exclusions.has(link) == group.links.has(link)
   }
 }
 

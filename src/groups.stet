@@ -1,22 +1,33 @@
 // Gathers fragments into groups. Here a fragment is its position in the finds list.
 import graph
 import ./finds { Find }
-import ./note { Fragment, Relation }
+import ./note { Fragment, Relation, Statement }
 import ./refusal { refuse_if_any }
 import ./retractions { Entry }
 
 // A statement that stands, about two fragments in the finds list.
 pub data Link { line: Int, left: Size, relation: Relation, right: Size }
 
-spec fn stands_for(link: Link, entry: Entry, finds: [Find]) -> Bool {
+pub spec fn stands_for(link: Link, entry: Entry, finds: [Find]) -> Bool {
   link.line == entry.line
     and link.relation == entry.statement.relation
     and finds.get(link.left)?.fragment == entry.statement.left
     and finds.get(link.right)?.fragment == entry.statement.right
 }
 
+pub spec fn is_listed(fragment: Fragment, finds: [Find]) -> Bool {
+  any find in finds { find.fragment == fragment }
+}
+
+pub spec fn is_about_two_finds(statement: Statement, finds: [Find]) -> Bool {
+  statement.left != statement.right
+    and is_listed(statement.left, finds)
+    and is_listed(statement.right, finds)
+}
+
 // Refuses a statement about a fragment that isn't listed, or about a fragment and itself.
 pub fn links_between(finds: [Find], entries: [Entry]) -> List<Link> {
+  claim succeeds == every entry in entries { is_about_two_finds(entry.statement, finds) }
   claim if succeeds {
     result.size == entries.size and all_within(result, finds.size)
   }
@@ -28,6 +39,7 @@ pub fn links_between(finds: [Find], entries: [Entry]) -> List<Link> {
   var positions = Map<Fragment, Size>()
   for position, find in finds {
     invariant every fragment, at in positions { finds.get(at)?.fragment == fragment }
+    invariant every done in finds[..position] { positions.has(done.fragment) }
 
     positions[find.fragment] = position
   }
@@ -42,6 +54,12 @@ pub fn links_between(finds: [Find], entries: [Entry]) -> List<Link> {
 }
 
 fn mistakes(entries: [Entry], positions: Map<Fragment, Size>) -> List<Text> {
+  claim result.is_empty() == every entry in entries {
+    entry.statement.left != entry.statement.right
+      and positions.has(entry.statement.left)
+      and positions.has(entry.statement.right)
+  }
+
   var messages = List<Text>()
   for entry in entries {
     (left, right) = (entry.statement.left, entry.statement.right)
@@ -128,12 +146,11 @@ pub fn gather(count: Size, links: [Link]) -> List<Group> {
     }
   }
 
+  // Its members are in order, so that it can be named after the first.
+  claim every group in result { group.members.is_sorted() }
+
   // **Joins hold.** No join runs from one group to another.
-  claim every group in result {
-    every link in links {
-      link.relation != :joins or group.members.has(link.left) == group.members.has(link.right)
-    }
-  }
+  claim every group in result { keeps_joins_whole(group.members, links) }
 
   // **Only joins merge.** No part of a group can be taken from the rest without parting a join.
   claim every group in result {
@@ -144,20 +161,56 @@ pub fn gather(count: Size, links: [Link]) -> List<Group> {
     }
   }
 
-  // A group has all the statements between its members, and no others.
-  claim every group in result {
-    links.all(
-      link => group.links.has(link)
-        == (group.members.has(link.left) and group.members.has(link.right))
-    ) and group.links.all(link => links.has(link))
-  }
+  claim every group in result { has_its_links(group, links) }
 
   leaders = leaders_of(count, links)
-  members =
-    List.filled_by(count, fragment => Size(fragment)).group_by(fragment => leaders[fragment])
-  inside = links
+  inside = links_by_leader(leaders, links)
+  members_by_leader(leaders)
+    .entry_list()
+    .map(entry => Group { members: entry.value, links: inside.get(entry.key) else [] })
+}
+
+pub spec fn keeps_joins_whole(members: [Size], links: [Link]) -> Bool {
+  every link in links {
+    link.relation != :joins or members.has(link.left) == members.has(link.right)
+  }
+}
+
+// A group has all the statements between its members, and no others.
+pub spec fn has_its_links(group: Group, links: [Link]) -> Bool {
+  every link: Link {
+    group.links.has(link)
+      == (links.has(link) and group.members.has(link.left) and group.members.has(link.right))
+  }
+}
+
+fn members_by_leader(leaders: [Size]) -> Map<Size, List<Size>> {
+  claim every leader in leaders { result.has(leader) }
+  claim every leader, members in result {
+    every fragment: Size {
+      members.has(fragment) == (fragment < leaders.size and leaders[fragment] == leader)
+    }
+  }
+
+  claim every _, members in result {
+    members.size > 0
+      and members.is_sorted()
+      and every fragment in members { members.count(each => each == fragment) == 1 }
+  }
+
+  List.filled_by(leaders.size, fragment => Size(fragment)).group_by(fragment => leaders[fragment])
+}
+
+fn links_by_leader(leaders: [Size], links: [Link]) -> Map<Size, List<Link>> {
+  proved require all_within(links, leaders.size)
+  claim every leader: Size {
+    every link: Link {
+      (result.get(leader) is some(inside) and inside.has(link))
+        == (links.has(link) and leaders[link.left] == leader and leaders[link.right] == leader)
+    }
+  }
+
+  links
     .filter(link => leaders[link.left] == leaders[link.right])
     .group_by(link => leaders[link.left])
-  members.entry_list()
-    .map(entry => Group { members: entry.value, links: inside.get(entry.key) else [] })
 }
