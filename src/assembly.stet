@@ -1,8 +1,8 @@
 // Puts the finds and the notes together.
 import ./finds { Find, are_in_order }
 import ./groups {
-  Group, Link, all_within, gather, has_its_links, keeps_joins_whole, is_about_two_finds,
-  links_between,
+  Group, Link, all_within, gather, has_its_links, keeps_joins_whole, is_joined_up, stands_for,
+  is_about_two_finds, links_between,
 }
 import ./note { Statement }
 import ./resemblance { Resemblance, resemblances }
@@ -18,6 +18,19 @@ pub type Assembly {
 }
   // **One position each.** So what's proved of a position in `finds` is true of its fragment.
   claim are_in_order(@finds)
+
+  // **One vessel each.** The vessels are groups, as `gather` describes them.
+  claim every position in 0..@finds.size {
+    any vessel in @vessels { vessel.members.has(position) }
+  }
+  claim every a in 0..@vessels.size {
+    every b in 0..@vessels.size {
+      a == b or every position in @vessels[a].members { not @vessels[b].members.has(position) }
+    }
+  }
+  claim every vessel in @vessels {
+    keeps_joins_whole(vessel.members, @links) and is_joined_up(vessel.members, @links)
+  }
 
   // **Always flagged.** A vessel is flagged if it can't be one pot, and only then.
   claim every vessel in @vessels {
@@ -44,6 +57,18 @@ spec fn has_its_joins(vessel: Vessel, links: [Link]) -> Bool {
   }
 }
 
+// Whether the links are just the statements that stand.
+pub spec fn Assembly.follows(self, entries: [Entry]) -> Bool {
+  (every entry in entries {
+    if stands(entry, entries) {
+      any link in @links { stands_for(link, entry, @finds) }
+    }
+  })
+    and every link in @links {
+      any entry in entries { stands(entry, entries) and stands_for(link, entry, @finds) }
+    }
+}
+
 pub fn Assembly.of(finds: [Find], entries: [Entry]) -> Assembly {
   proved require are_in_order(finds)
 
@@ -57,12 +82,22 @@ pub fn Assembly.of(finds: [Find], entries: [Entry]) -> Assembly {
     result.finds == finds and result.links == links_between(finds, standing(entries))
   }
 
+  claim if succeeds { result.follows(entries) }
   claim if succeeds {
     result.vessels.map(vessel => vessel.members)
       == gather(finds.size, result.links).map(group => group.members)
   }
 
-  links = links_between(finds, standing(entries))
+  kept = standing(entries)
+  links = links_between(finds, kept)
+  prove every entry in kept {
+    any link in links { stands_for(link, entry, finds) }
+  }
+
+  prove every link in links {
+    any entry in kept { stands_for(link, entry, finds) }
+  }
+
   vessels = vessels_of(finds, links)
   Assembly {
     finds,

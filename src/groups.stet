@@ -82,7 +82,7 @@ pub spec fn all_within(links: [Link], count: Int) -> Bool {
 }
 
 // Whether these fragments could be carried off on a tray without parting any join.
-pub spec fn parts_no_join(tray: Set<Size>, links: [Link]) -> Bool {
+pub spec fn parts_no_join(tray: SpecSet<Size>, links: [Link]) -> Bool {
   every link in links {
     link.relation != :joins or tray.has(link.left) == tray.has(link.right)
   }
@@ -96,7 +96,7 @@ fn leaders_of(count: Size, links: [Link]) -> List<Size> {
     link.relation != :joins or result[link.left] == result[link.right]
   }
 
-  claim every tray: Set<Size> {
+  claim every tray: SpecSet<Size> {
     if parts_no_join(tray, links) {
       every fragment in 0..count { tray.has(result[fragment]) == tray.has(fragment) }
     }
@@ -108,7 +108,7 @@ fn leaders_of(count: Size, links: [Link]) -> List<Size> {
       done.relation != :joins or sets.smallest_in_set(done.left) == sets.smallest_in_set(done.right)
     }
 
-    invariant every tray: Set<Size> {
+    invariant every tray: SpecSet<Size> {
       if parts_no_join(tray, links) {
         every fragment in 0..count {
           tray.has(sets.smallest_in_set(fragment)) == tray.has(fragment)
@@ -153,13 +153,7 @@ pub fn gather(count: Size, links: [Link]) -> List<Group> {
   claim every group in result { keeps_joins_whole(group.members, links) }
 
   // **Only joins merge.** No part of a group can be taken from the rest without parting a join.
-  claim every group in result {
-    every tray: Set<Size> {
-      if parts_no_join(tray, links) {
-        every fragment in group.members { tray.has(fragment) == tray.has(group.members[0]) }
-      }
-    }
-  }
+  claim every group in result { is_joined_up(group.members, links) }
 
   claim every group in result { has_its_links(group, links) }
 
@@ -173,6 +167,14 @@ pub fn gather(count: Size, links: [Link]) -> List<Group> {
 pub spec fn keeps_joins_whole(members: [Size], links: [Link]) -> Bool {
   every link in links {
     link.relation != :joins or members.has(link.left) == members.has(link.right)
+  }
+}
+
+pub spec fn is_joined_up(members: [Size], links: [Link]) -> Bool {
+  every tray: SpecSet<Size> {
+    if parts_no_join(tray, links) {
+      every fragment in members { tray.has(fragment) == tray.has(members[0]) }
+    }
   }
 }
 

@@ -5,7 +5,7 @@ import ./note { Statement }
 // One statement of one note.
 pub data Entry { line: Int, is_retraction: Bool, statement: Statement }
 
-spec fn says_the_same(a: Statement, b: Statement) -> Bool {
+pub spec fn says_the_same(a: Statement, b: Statement) -> Bool {
   a.relation == b.relation
     and ((a.left == b.left and a.right == b.right) or (a.left == b.right and a.right == b.left))
 }
@@ -63,6 +63,29 @@ pub proof fn retracted_has_no_effect(without: [Entry], with_it: [Entry], at: Siz
   claim standing(with_it) == standing(without)
 
   filter_same(without, entry => stands(entry, without), entry => stands(entry, with_it))
+}
+
+// The same goes for erasing a statement that no longer stands, together with its retractions.
+pub proof fn erasing_leaves_standing(entries: [Entry], erased: [Entry], statement: Statement) {
+  require not any entry in entries {
+    says_the_same(entry.statement, statement) and stands(entry, entries)
+  }
+
+  require erased == entries.filter(entry => not says_the_same(entry.statement, statement))
+
+  claim standing(erased) == standing(entries)
+
+  filter_same(erased, entry => stands(entry, erased), entry => stands(entry, entries))
+  filter_twice(
+    entries,
+    entry => not says_the_same(entry.statement, statement),
+    entry => stands(entry, entries),
+  )
+}
+
+proof fn filter_twice(entries: [Entry], wide: fn(Entry) -> Bool, narrow: fn(Entry) -> Bool) {
+  require every entry in entries { wide(entry) or not narrow(entry) }
+  claim entries.filter(wide).filter(narrow) == entries.filter(narrow)
 }
 
 // Returns the retractions of what no earlier line says. Such a one is probably mistyped, and has
