@@ -5,9 +5,9 @@ import ./groups {
   is_about_two_finds, links_between,
 }
 import ./note { Statement }
-import ./resemblance { Resemblance, resemblances }
+import ./resemblance { Resemblance, are_all_listed, is_judged, resemblances }
 import ./retractions { Entry, standing, stands, strays }
-import ./vessel { Vessel, has_two_clays, is_over_one_rim }
+import ./vessel { Vessel, are_disjoint, has_two_clays, is_over_one_rim }
 
 pub type Assembly {
   pub readonly finds: List<Find>,
@@ -23,11 +23,7 @@ pub type Assembly {
   claim every position in 0..@finds.size {
     any vessel in @vessels { vessel.members.has(position) }
   }
-  claim every a in 0..@vessels.size {
-    every b in 0..@vessels.size {
-      a == b or every position in @vessels[a].members { not @vessels[b].members.has(position) }
-    }
-  }
+  claim are_disjoint(@vessels)
   claim every vessel in @vessels {
     keeps_joins_whole(vessel.members, @links) and is_joined_up(vessel.members, @links)
   }
@@ -39,6 +35,12 @@ pub type Assembly {
 
   // **With its notes.** A vessel has every standing join of its fragments, and no other.
   claim every vessel in @vessels { has_its_joins(vessel, @links) }
+
+  // **Resemblances are judged,** by the rims and clays of both vessels' fragments, and by the
+  // notes.
+  claim every vessel in @vessels { vessel.sums_up(@finds) }
+  claim every resemblance in @resemblances { is_judged(resemblance, @vessels, @links) }
+  claim are_all_listed(@resemblances, @vessels, @links)
 
 spec fn cannot_be_one_pot(members: [Size], finds: [Find], links: [Link]) -> Bool {
   is_over_one_rim(members, finds) or has_two_clays(members, finds) or has_exclusion(members, links)
@@ -116,7 +118,7 @@ fn vessels_of(finds: [Find], links: [Link]) -> List<Vessel> {
     vessel.is_flagged() == cannot_be_one_pot(vessel.members, finds, links)
   }
 
-  claim every vessel in result { has_its_joins(vessel, links) }
+  claim every vessel in result { has_its_joins(vessel, links) and vessel.sums_up(finds) }
 
   groups = gather(finds.size, links)
   vessels = groups.map(group => Vessel.of(group, finds))

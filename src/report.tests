@@ -93,6 +93,21 @@ test "a resemblance is checked against the whole of both vessels" {
   ]
 }
 
+test "a resemblance is contradicted by the least bit more than one rim" {
+  (a, b) = each(("50", "50.01"), ("100", "0.01"), ("0.01", "100"))
+  expect lines_under("Contradictions", ["1.1,,,{a}", "1.2,,,{b}"], ["1.1 ~ .2"]) == [
+    "fragment 1.1 may belong with fragment 1.2, by line 1: 1.1 ~ 1.2",
+    "  but together they have more than one full rim, 100.01%",
+  ]
+}
+
+test "a vessel's own faults don't count against what resembles it" {
+  (resemblance, other) = (each("1.1 ~ .3", "1.3 ~ .1"), each("1.3,,red,", "1.3,,,"))
+  listed =
+    lines_under("Resemblances", ["1.1,,grey,60", "1.2,,red,60", other], ["1.1 + .2", resemblance])
+  expect listed.size == 1 and not listed[0].contains("(flagged)")
+}
+
 test "joins link layers, even through an unstratified fragment" {
   finds = ["1.1,10,,", "1.2,,,", "1.3,11,,", "2.1,10,,70", "2.2,9,,70", "3.1,9,,", "3.2,10,,"]
   expect lines_under("Layers", finds, ["1.1 + .2 + .3", "2.1 + .2", "3.1 + .2"])

@@ -1,7 +1,7 @@
 // Resemblances between different vessels. They merge nothing, but they can be contradicted.
 import ./finds { Percent, full_rim }
 import ./groups { Link }
-import ./vessel { Vessel }
+import ./vessel { Vessel, are_disjoint }
 
 // `left` and `right` are positions in the list of vessels.
 pub data Resemblance { link: Link, left: Size, right: Size, objections: List<Objection> }
@@ -9,22 +9,64 @@ pub data Resemblance { link: Link, left: Size, right: Size, objections: List<Obj
 // Why two vessels can't be parts of one pot.
 pub type Objection = excess_rim(Percent) | different_clay | excluded(Link)
 
+spec fn overfill_a_rim(a: Vessel, b: Vessel) -> Bool {
+  a.rim.units > 0 and b.rim.units > 0 and a.rim.units + b.rim.units > 100_00
+}
+
+spec fn share_no_clay(a: Vessel, b: Vessel) -> Bool {
+  a.clays.size > 0 and b.clays.size > 0 and every clay in a.clays { not b.clays.has(clay) }
+}
+
+spec fn runs_between(link: Link, a: Vessel, b: Vessel) -> Bool {
+  a.members.has(link.left) and b.members.has(link.right)
+}
+
+spec fn are_kept_apart(a: Vessel, b: Vessel, links: [Link]) -> Bool {
+  any link in links {
+    link.relation == :excludes and (runs_between(link, a, b) or runs_between(link, b, a))
+  }
+}
+
+// Whether this is a noted resemblance between two vessels, and is contradicted just if it should
+// be.
+pub spec fn is_judged(resemblance: Resemblance, vessels: [Vessel], links: [Link]) -> Bool {
+  a = vessels.get(resemblance.left) else return false
+  b = vessels.get(resemblance.right) else return false
+  links.has(resemblance.link)
+    and resemblance.link.relation == :resembles
+    and resemblance.left != resemblance.right
+    and runs_between(resemblance.link, a, b)
+    and (resemblance.objections.size > 0)
+      == (overfill_a_rim(a, b) or share_no_clay(a, b) or are_kept_apart(a, b, links))
+}
+
+// Whether each resemblance is listed, or else is inside a vessel.
+pub spec fn are_all_listed(found: [Resemblance], vessels: [Vessel], links: [Link]) -> Bool {
+  every link in links {
+    link.relation != :resembles
+      or (any resemblance in found { resemblance.link == link })
+      or any vessel in vessels { runs_between(link, vessel, vessel) }
+  }
+}
+
 // It leaves out a resemblance inside a vessel, since joins have settled that one.
 pub fn resemblances(vessels: [Vessel], links: [Link]) -> List<Resemblance> {
-  var vessel_of = Map<Size, Size>()
-  for position, vessel in vessels {
-    for member in vessel.members { vessel_of[member] = position }
-  }
+  proved require are_disjoint(vessels)
+  claim every resemblance in result { is_judged(resemblance, vessels, links) }
+  claim are_all_listed(result, vessels, links)
 
-  exclusions = links
-    .filter(link => link.relation == :excludes)
-    .group_by(link => unordered(vessel_of[link.left], vessel_of[link.right]))
-
+  vessel_of = vessel_positions(vessels)
+  exclusions = exclusions_between(vessel_of, links)
   var found = List<Resemblance>()
-  for link in links {
+  for at, link in links {
+    invariant every resemblance in found { is_judged(resemblance, vessels, links) }
+    invariant are_all_listed(found, vessels, links[..at])
+
     (left, right) = (vessel_of[link.left], vessel_of[link.right])
     if link.relation != :resembles or left == right { continue }
     var objections = physical_objections(vessels[left], vessels[right])
+    prove exclusions.has(unordered(left, right))
+      == are_kept_apart(vessels[left], vessels[right], links)
     if exclusions.get(unordered(left, right)) is some(all) { objections.push(:excluded(all[0])) }
     found.push(Resemblance { link, left, right, objections })
   }
@@ -32,10 +74,67 @@ pub fn resemblances(vessels: [Vessel], links: [Link]) -> List<Resemblance> {
   found
 }
 
+// Returns the position of each fragment's vessel.
+fn vessel_positions(vessels: [Vessel]) -> Map<Size, Size> {
+  proved require are_disjoint(vessels)
+  claim every member, position in result {
+    position < vessels.size and vessels[position].members.has(member)
+  }
+
+  claim every position, vessel in vessels {
+    every member in vessel.members { result.get(member) == position }
+  }
+
+  var vessel_of = Map<Size, Size>()
+  for position, vessel in vessels {
+    invariant every member, at in vessel_of {
+      at < vessels.size and vessels[at].members.has(member)
+    }
+
+    invariant every done in vessels[..position] {
+      every member in done.members { vessel_of.has(member) }
+    }
+
+    for count, member in vessel.members {
+      invariant every each, at in vessel_of { at < vessels.size and vessels[at].members.has(each) }
+      invariant every done in vessels[..position] {
+        every each in done.members { vessel_of.has(each) }
+      }
+
+      invariant every each in vessel.members[..count] { vessel_of.has(each) }
+
+      vessel_of[member] = position
+    }
+  }
+
+  vessel_of
+}
+
+// Returns the statements that keep each pair of vessels apart.
+fn exclusions_between(vessel_of: Map<Size, Size>, links: [Link]) -> Map<(Size, Size), List<Link>> {
+  claim every pair: (Size, Size) {
+    result.has(pair) == any link in links {
+      link.relation == :excludes
+        and vessel_of.get(link.left) is some(left)
+        and vessel_of.get(link.right) is some(right)
+        and unordered(left, right) == pair
+    }
+  }
+
+  links
+    .filter(link => link.relation == :excludes)
+    .group_by(link => unordered(vessel_of[link.left], vessel_of[link.right]))
+}
+
 fn unordered(a: Size, b: Size) -> (Size, Size) { (min(a, b), max(a, b)) }
 
 // A vessel's own faults are flagged elsewhere, and don't count against what resembles it.
 fn physical_objections(a: Vessel, b: Vessel) -> List<Objection> {
+  claim result.has(:different_clay) == share_no_clay(a, b)
+  claim result.any(each => each is :excess_rim(rim) and rim.units == a.rim.units + b.rim.units)
+    == overfill_a_rim(a, b)
+  claim result.size == Int(overfill_a_rim(a, b)) + Int(share_no_clay(a, b))
+
   var objections = List<Objection>()
   if a.rim > 0 and b.rim > 0 and a.rim + b.rim > full_rim {
     objections.push(:excess_rim(a.rim + b.rim))

@@ -23,12 +23,36 @@ pub spec fn has_two_clays(members: [Size], finds: [Find]) -> Bool {
   }
 }
 
+pub spec fn are_disjoint(vessels: [Vessel]) -> Bool {
+  every a in 0..vessels.size {
+    every b in 0..vessels.size {
+      a == b or every member in vessels[a].members { not vessels[b].members.has(member) }
+    }
+  }
+}
+
+// Whether its rim, clays and layers are those that the finds list gives its fragments.
+pub spec fn Vessel.sums_up(self, finds: [Find]) -> Bool {
+  @rim.units == @members.sum(member => finds.get(member)?.rim.units else 0)
+    and (every name: Text { @clays.has(name) == has_clay(@members, finds, name) })
+    and (every name: Text { @layers.has(name) == has_layer(@members, finds, name) })
+}
+
+spec fn has_clay(members: [Size], finds: [Find], name: Text) -> Bool {
+  any member in members { finds.get(member)?.clay == name }
+}
+
+spec fn has_layer(members: [Size], finds: [Find], name: Text) -> Bool {
+  any member in members { finds.get(member)?.layer == name }
+}
+
 pub fn Vessel.of(group: Group, finds: [Find]) -> Vessel {
   proved require every member in group.members { member < finds.size }
 
   claim result.members == group.members
   claim result.joins == group.links.filter(link => link.relation == :joins)
   claim result.exclusions == group.links.filter(link => link.relation == :excludes)
+  claim result.sums_up(finds)
   claim result.has_excess_rim() == is_over_one_rim(group.members, finds)
   claim result.mixes_clays() == has_two_clays(group.members, finds)
 
@@ -37,13 +61,37 @@ pub fn Vessel.of(group: Group, finds: [Find]) -> Vessel {
     joins: group.links.filter(link => link.relation == :joins),
     exclusions: group.links.filter(link => link.relation == :excludes),
     rim: group.members.sum(member => finds[member].rim),
-    clays: distinct(group.members.filter_map(member => finds[member].clay)),
-    layers: distinct(group.members.filter_map(member => finds[member].layer))
-      .sorted_by(layer => layer_order(layer)),
+    clays: clays_of(group.members, finds),
+    layers: layers_of(group.members, finds),
   }
 }
 
+fn clays_of(members: [Size], finds: [Find]) -> List<Text> {
+  claim every name: Text { result.has(name) == has_clay(members, finds, name) }
+  claim (result.size > 1) == has_two_clays(members, finds)
+
+  clays = distinct(members.filter_map(member => finds[member].clay))
+
+  // The first two are the pair that differ.
+  prove if clays.size > 1 {
+    clays[0] != clays[1]
+      and has_clay(members, finds, clays[0])
+      and has_clay(members, finds, clays[1])
+  }
+
+  clays
+}
+
+fn layers_of(members: [Size], finds: [Find]) -> List<Text> {
+  claim every name: Text { result.has(name) == has_layer(members, finds, name) }
+
+  distinct(members.filter_map(member => finds[member].layer)).sorted_by(layer => layer_order(layer))
+}
+
 fn distinct(take names: List<Text>) -> List<Text> {
+  claim every name: Text { result.has(name) == (old names).has(name) }
+  claim result.all_distinct(name => name)
+
   var sorted = names
   sorted.sort()
   sorted.dedup()
