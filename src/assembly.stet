@@ -85,6 +85,7 @@ pub fn Assembly.of(finds: [Find], entries: [Entry]) -> Assembly {
   }
 
   claim if succeeds { result.follows(entries) }
+  claim if succeeds { result.stray_retractions == strays(entries) }
   claim if succeeds {
     result.vessels.map(vessel => vessel.members)
       == gather(finds.size, result.links).map(group => group.members)
@@ -155,6 +156,11 @@ pub fn Assembly.statement(self, link: Link) -> Statement {
 }
 
 pub fn Assembly.has_contradictions(self) -> Bool {
+  claim result
+    == ((any vessel in @vessels { cannot_be_one_pot(vessel.members, @finds, @links) })
+      or (any resemblance in @resemblances { resemblance.objections.size > 0 })
+      or @stray_retractions.size > 0)
+
   @vessels.any(vessel => vessel.is_flagged())
     or @resemblances.any(each => each.is_contradicted())
     or not @stray_retractions.is_empty()

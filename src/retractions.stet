@@ -88,14 +88,37 @@ proof fn filter_twice(entries: [Entry], wide: fn(Entry) -> Bool, narrow: fn(Entr
   claim entries.filter(wide).filter(narrow) == entries.filter(narrow)
 }
 
+pub spec fn is_stray(entry: Entry, entries: [Entry]) -> Bool {
+  entry.is_retraction
+    and not any other in entries { not other.is_retraction and withdraws(entry, other) }
+}
+
 // Returns the retractions of what no earlier line says. Such a one is probably mistyped, and has
 // left standing the statement that it was meant for.
 pub fn strays(entries: [Entry]) -> List<Entry> {
+  claim result == entries.filter(entry => is_stray(entry, entries))
+
   var first_stated = Map<Statement, Int>()
-  for entry in entries {
+  for at, entry in entries {
+    invariant every done in entries[..at] {
+      done.is_retraction or (first_stated.get(done.key()) is some(line) and line <= done.line)
+    }
+
+    invariant every key, line in first_stated {
+      any done in entries[..at] {
+        not done.is_retraction and done.key() == key and done.line == line
+      }
+    }
+
     if not entry.is_retraction {
       edit line = first_stated.get_or_insert(entry.key(), entry.line)
       line = min(line, entry.line)
+    }
+  }
+
+  prove every a in entries {
+    every b in entries {
+      (a.key() == b.key()) == says_the_same(a.statement, b.statement)
     }
   }
 
