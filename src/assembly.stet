@@ -1,8 +1,8 @@
 // Puts the finds and the notes together.
 import ./finds { Find, are_in_order }
 import ./groups {
-  Group, Link, all_within, gather, has_its_links, keeps_joins_whole, is_joined_up, stands_for,
-  is_about_two_finds, links_between,
+  Group, Link, all_within, gather, has_its_links, keeps_joins_whole, is_joined_up, is_tidy,
+  stands_for, is_about_two_finds, links_between,
 }
 import ./note { Statement }
 import ./resemblance { Resemblance, are_all_listed, is_judged, resemblances }
@@ -24,6 +24,7 @@ pub type Assembly {
     any vessel in @vessels { vessel.members.has(position) }
   }
   claim are_disjoint(@vessels)
+  claim every vessel in @vessels { is_tidy(vessel.members, @finds.size) }
   claim every vessel in @vessels {
     keeps_joins_whole(vessel.members, @links) and is_joined_up(vessel.members, @links)
   }

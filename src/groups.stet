@@ -140,14 +140,7 @@ pub fn gather(count: Size, links: [Link]) -> List<Group> {
     }
   }
 
-  claim every group in result {
-    group.members.size > 0 and every fragment in group.members {
-      fragment < count and group.members.count(each => each == fragment) == 1
-    }
-  }
-
-  // Its members are in order, so that it can be named after the first.
-  claim every group in result { group.members.is_sorted() }
+  claim every group in result { is_tidy(group.members, count) }
 
   // **Joins hold.** No join runs from one group to another.
   claim every group in result { keeps_joins_whole(group.members, links) }
@@ -162,6 +155,13 @@ pub fn gather(count: Size, links: [Link]) -> List<Group> {
   members_by_leader(leaders)
     .entry_list()
     .map(entry => Group { members: entry.value, links: inside.get(entry.key) else [] })
+}
+
+// A group isn't empty, and has each of its members once, lowest first.
+pub spec fn is_tidy(members: [Size], count: Int) -> Bool {
+  members.size > 0 and members.is_sorted() and every fragment in members {
+    fragment < count and members.count(each => each == fragment) == 1
+  }
 }
 
 pub spec fn keeps_joins_whole(members: [Size], links: [Link]) -> Bool {

@@ -17,6 +17,10 @@ type Command =
 Command is cli.Cli
 
 fn read_text(file: cli.File) -> Text {
+  claim if succeeds {
+    any io.read_text(path, _) returned text { path == file.path() and text == result }
+  }
+
   io.read_text(file.path()) catch e { fail Refusal { cause: :bad_input, messages: ["{e}"] } }
 }
 
@@ -26,7 +30,38 @@ fn print(text: Str) {
   }
 }
 
+spec fn notes_file(command: Command) -> cli.File {
+  match command {
+    :vessels(_, notes) | :expand(notes) => notes
+  }
+}
+
 fn run(command: Command) -> u8 {
+  // The notes and the finds are all that the named files hold.
+  claim before Notebook.read(text) {
+    any read_text(file) returned contents { contents == text and file == notes_file(command) }
+  }
+
+  claim before read_finds(text) {
+    any read_text(file) returned contents {
+      contents == text and command is :vessels(finds, _) and file == finds
+    }
+  }
+
+  // Nothing is printed until the readers have agreed, and all that they read is assembled.
+  claim before io.write_stdout(_) { Notebook.read returned _ }
+  claim before Assembly.of(finds, entries) {
+    (any read_finds(_) returned listed { listed == finds })
+      and any Notebook.read(_) returned notebook { notebook.entries() == entries }
+  }
+
+  // **The whole report is printed,** and the exit code says whether it has a contradiction.
+  claim if succeeds and command is :vessels(_, _) {
+    any Assembly.of(_, _) returned assembly {
+      io.printed() == report(assembly).bytes and result == Int(assembly.has_contradictions())
+    }
+  }
+
   match command {
     :vessels(finds, notes) => {
       entries = Notebook.read(read_text(notes)).entries()

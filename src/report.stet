@@ -1,13 +1,25 @@
 // Words an assembly for the registrar.
 import printf
 import ./assembly { Assembly }
-import ./finds { Percent }
+import ./finds { Find, Percent }
 import ./groups { Link }
 import ./layers { linked_layers }
 import ./resemblance { Objection, Resemblance }
 import ./vessel { Vessel }
 
 pub fn report(assembly: Assembly) -> Text {
+  // **Nothing is cut.** It's these five sections, whole, and nothing else.
+  claim result.bytes
+    == printed("Vessels", vessel_lines(assembly))
+      + ['\n']
+      + printed("Unjoined fragments", unjoined_lines(assembly))
+      + ['\n']
+      + printed("Resemblances between groups", resemblance_lines(assembly))
+      + ['\n']
+      + printed("Contradictions", contradiction_lines(assembly))
+      + ['\n']
+      + printed("Layers linked by joins", layer_lines(assembly))
+
   [
     section("Vessels", vessel_lines(assembly)),
     section("Unjoined fragments", unjoined_lines(assembly)),
@@ -17,27 +29,90 @@ pub fn report(assembly: Assembly) -> Text {
   ].join("\n")
 }
 
+spec fn printed(title: Str, lines: [Text]) -> [u8] {
+  if lines.size == 0 { return "{title}\n  none\n".bytes }
+  "{title}\n".bytes + lines.flat_map(line => "  {printf.replace_control_chars(line)}\n".bytes)
+}
+
 // A clay or a layer can have any name, even one with a line break, so each line is made safe.
 fn section(title: Str, lines: [Text]) -> Text {
+  claim result.bytes == printed(title, lines)
+
   var text = "{title}\n"
   for line in lines { text.add("  {printf.replace_control_chars(line)}\n") }
   if lines.is_empty() { text.add("  none\n") }
   text
 }
 
+spec fn written(member: Size, finds: [Find]) -> [u8] {
+  find = finds.get(member) else return []
+  signed_decimal(find.fragment.bag) + ['.'] + signed_decimal(find.fragment.piece)
+}
+
 fn vessel_lines(assembly: Assembly) -> List<Text> {
+  // **Every joined fragment is printed once.** A vessel has a heading, and a line of its members.
+  spec joined = assembly.vessels.filter(vessel => vessel.members.size != 1)
+  claim result.size == 2 * joined.size
+  claim every at, vessel in joined {
+    heads(result[2 * at], vessel, assembly.finds)
+      and lists(result[2 * at + 1], vessel, assembly.finds)
+  }
+
   var lines = List<Text>()
-  for vessel in assembly.vessels {
+  for at, vessel in assembly.vessels {
+    spec done = assembly.vessels[..at].filter(each => each.members.size != 1)
+
+    invariant lines.size == 2 * done.size
+    invariant every i, each in done {
+      heads(lines[2 * i], each, assembly.finds) and lists(lines[2 * i + 1], each, assembly.finds)
+    }
+
     if vessel.is_unjoined() { continue }
-    fragments = vessel.members.map(member => "{assembly.finds[member].fragment}")
-    lines.push("{marked_name(assembly, vessel)}: {details(vessel)}")
-    lines.push("  {fragments.join(", ")}")
+    lines.push(heading(assembly, vessel))
+    lines.push(member_line(assembly, vessel))
   }
 
   lines
 }
 
+spec fn heads(line: [u8], vessel: Vessel, finds: [Find]) -> Bool {
+  opaque
+  first = vessel.members.first() else return false
+  line.starts_with(
+    "vessel ".bytes
+      + written(first, finds)
+      + if vessel.is_flagged() { " (flagged): ".bytes } else { ": ".bytes }
+  )
+}
+
+spec fn lists(line: [u8], vessel: Vessel, finds: [Find]) -> Bool {
+  opaque
+  line == "  ".bytes + vessel.members.map(member => written(member, finds)).join(", ")
+}
+
+fn heading(assembly: Assembly, vessel: Vessel) -> Text {
+  claim vessel.members.size == 1 or heads(result, vessel, assembly.finds)
+
+  "{marked_name(assembly, vessel)}: {details(vessel)}"
+}
+
+fn member_line(assembly: Assembly, vessel: Vessel) -> Text {
+  claim lists(result, vessel, assembly.finds)
+
+  fragments = vessel.members.map(member => "{assembly.finds[member].fragment}")
+  "  {fragments.join(", ")}"
+}
+
 fn unjoined_lines(assembly: Assembly) -> List<Text> {
+  // **Every other fragment is printed once,** on a line of its own.
+  spec alone = assembly.vessels.filter(vessel => vessel.members.size == 1)
+  claim result.size == alone.size
+  claim every at, vessel in alone {
+    result[at].bytes.starts_with(
+      "fragment ".bytes + written(vessel.members[0], assembly.finds) + ": ".bytes
+    )
+  }
+
   assembly.vessels
     .filter(vessel => vessel.is_unjoined())
     .map(vessel => "{name(assembly, vessel)}: {details(vessel)}")
