@@ -129,12 +129,21 @@ fn described(assembly: Assembly, resemblance: Resemblance) -> Text {
 }
 
 fn contradiction_lines(assembly: Assembly) -> List<Text> {
-  var lines = List<Text>()
-  for vessel in assembly.vessels {
-    if vessel.is_flagged() { lines.append(flag_lines(assembly, vessel)) }
-  }
+  // **Every flag is explained,** and the section is empty only if nothing is wrong.
+  spec explained = assembly.vessels
+    .filter(vessel => vessel.is_flagged())
+    .flat_map(vessel => flag_lines(assembly, vessel))
+  claim explained.is_prefix_of(result)
+  claim result.is_empty() != assembly.has_contradictions()
 
-  for resemblance in assembly.resemblances {
+  var lines = assembly.vessels
+    .filter(vessel => vessel.is_flagged())
+    .flat_map(vessel => flag_lines(assembly, vessel))
+  for at, resemblance in assembly.resemblances {
+    invariant explained.is_prefix_of(lines)
+    invariant (lines.size > 0)
+      == (explained.size > 0 or assembly.resemblances[..at].any(each => each.objections.size > 0))
+
     if resemblance.is_contradicted() { lines.push(described(assembly, resemblance)) }
     for objection in resemblance.objections { lines.push("  but {reason(assembly, objection)}") }
   }
@@ -147,6 +156,15 @@ fn contradiction_lines(assembly: Assembly) -> List<Text> {
 }
 
 fn flag_lines(assembly: Assembly, vessel: Vessel) -> List<Text> {
+  // **With its notes.** It names the vessel, and ends by citing each of its joins.
+  claim result.size >= vessel.joins.size + 2 and result[0] == name(assembly, vessel)
+  claim every at, link in vessel.joins {
+    result[result.size - vessel.joins.size + at].bytes
+      == "    ".bytes + citation(link, assembly.finds)
+  }
+
+  claim if vessel.rim.units > 100_00 { result[1].bytes.starts_with("  has more than one full rim") }
+
   members = vessel.members.map(member => assembly.finds[member])
   var lines: List<Text> = [name(assembly, vessel)]
   if vessel.has_excess_rim() {
@@ -165,8 +183,7 @@ fn flag_lines(assembly: Assembly, vessel: Vessel) -> List<Text> {
   }
 
   lines.push("  was formed by")
-  for link in vessel.joins { lines.push("    {cited(assembly, link)}") }
-  lines
+  lines + vessel.joins.map(link => "    {cited(assembly, link)}")
 }
 
 fn reason(assembly: Assembly, objection: Objection) -> Text {
@@ -184,8 +201,28 @@ fn layer_lines(assembly: Assembly) -> List<Text> {
   })
 }
 
+spec fn citation(link: Link, finds: [Find]) -> [u8] {
+  opaque
+  sign = match link.relation {
+    :joins => " + "
+    :resembles => " ~ "
+    :excludes => " ! "
+  }
+
+  "line ".bytes
+    + signed_decimal(link.line)
+    + ": ".bytes
+    + written(link.left, finds)
+    + sign.bytes
+    + written(link.right, finds)
+}
+
 // This gives the statement and not its whole line, part of which may have been retracted.
-fn cited(assembly: Assembly, link: Link) -> Text { "line {link.line}: {assembly.statement(link)}" }
+fn cited(assembly: Assembly, link: Link) -> Text {
+  claim result.bytes == citation(link, assembly.finds)
+
+  "line {link.line}: {assembly.statement(link)}"
+}
 
 fn mark(is_flagged: Bool) -> Str {
   if is_flagged { " (flagged)" } else { "" }
