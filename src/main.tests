@@ -1,7 +1,7 @@
 // These tests run the real main, and the real Python, on a simulated machine.
 import glue
 import server/scenarios { CommandResult, run_command, start_command }
-import ./model { Dig, Line, Piece, Step }
+import ./model { Dig, Line }
 import ./old_notes { OldNotes }
 import ./shorthand { read_note }
 
@@ -41,6 +41,14 @@ test "a note about an unlisted fragment is refused" with scenarios {
   with_notes("1.1 + .7\n", () => {
     expect run_command("vessels finds notes")
       == refused(2, ["notes line 1: 1.7 isn't in the finds list"])
+  })
+}
+
+test "a finds list with a mistake is refused" with scenarios {
+  finds = "{finds_list}1.2,c,red,5\n"
+  scenarios.run(main, autostart: false, files: [("finds", finds), ("notes", "")], () => {
+    expect run_command("vessels finds notes")
+      == refused(2, ["finds line 5: 1.2 is already on line 3"])
   })
 }
 
@@ -103,15 +111,22 @@ test "nothing is listed if the old reader fails" with scenarios {
   })
 }
 
+test "a wrong command line gives no report" with scenarios {
+  with_notes("", () => {
+    result = run_command(each("vessels finds", "expand", "mend notes"))
+    expect result.exit_code == 2 and result.stdout == "" and result.stderr != ""
+  })
+}
+
 test "lost output is reported" with scenarios {
   with_notes("1.1 + .2\n", () => {
-    process = start_command("expand notes")
+    process = start_command(each("expand notes", "vessels finds notes"))
     process.close_output()
     expect process.wait_for_exit(1m) == 4
   })
 }
 
-test "the report matches a plain model's" (dig: Dig) with scenarios {
+fn expect_model_report(dig: Dig) {
   (stdout, has_contradictions) = dig.report()
   scenarios.run(
     main,
@@ -124,13 +139,28 @@ test "the report matches a plain model's" (dig: Dig) with scenarios {
   )
 }
 
+test "the report matches a plain model's" (dig: Dig) with scenarios { expect_model_report(dig) }
+
+test "so does the report on a busier dig" (seed: Int) with scenarios {
+  expect_model_report(Dig.random(seed, 20))
+}
+
+test "so does the report on hundreds of fragments" with scenarios {
+  expect_model_report(Dig.random(each(1, 2), 400))
+}
+
 fn report_on(dig: Dig, notes: Str) -> Text {
   report(Assembly.of(read_finds(dig.finds()), Notebook.read(notes).entries()))
 }
 
-test "a retracted join leaves no trace in the report" (dig: Dig, left: Piece, step: Step) {
-  join = Line { is_retraction: false, left, sign: :joins, step }
-  others = Dig { ..dig, lines: dig.lines.filter(line => not line.is_like(join)) }.notes()
+test "a retracted join leaves no trace in the report" (dig: Dig, start: u16, step: u16) {
+  line = Line { is_retraction: false, start, steps: [(:joins, step)], has_comment: false }
+  join = dig.said_in(line, 1)[0]
+  others = Dig {
+    ..dig,
+    lines: dig.lines.filter(other => not dig.said_in(other, 1).any(said => said.is_like(join))),
+  }.notes()
+
   expect report_on(dig, "{join.statement()}\n{others}retract {join.statement()}")
     == report_on(dig, "\n{others}")
 }

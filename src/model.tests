@@ -1,10 +1,27 @@
-// A slow, plain version of the whole report, for a dig of six fragments. It calls none of the
-// program's code.
+// A slow, plain version of the whole report. It calls none of the program's code.
+import random
 
-pub type Piece = Int where 0 <= it <= 5
-pub type Rim = Int where 0 <= it <= 70
-pub type Clay = grey | red
-pub type Layer = a | b | c
+pub type Tens = Int where 0 <= it <= 10
+pub type Nudge = Int where -1 <= it <= 1
+pub type Hundredths = Int where 0 <= it <= 100_00
+
+// Shares near a multiple of 10% often add up to just one rim, or to the least bit more or less.
+pub type Rim = body | near(Tens, Nudge) | exactly(Hundredths)
+
+// Clays and layers are declared in the order in which a report lists them.
+pub table Clay | text: Str {
+  capital_grey | "Grey"
+  grey         | "grey"
+  red          | "red"
+}
+
+pub table Layer | text: Str {
+  nine          | "9"
+  ten           | "10"
+  pit           | "10a"
+  topsoil       | "topsoil"
+}
+
 pub data Sherd { layer: Layer?, clay: Clay?, rim: Rim }
 
 pub table Sign | text: Str {
@@ -13,106 +30,200 @@ pub table Sign | text: Str {
   apart        | "!"
 }
 
-pub type Step = Int where 1 <= it <= 5
+// A note starts at one fragment, and each step goes on to a different one.
+pub data Line { is_retraction: Bool, start: u16, steps: List<(Sign, u16)>, has_comment: Bool }
 
-// A note with one statement. Its other fragment is `step` further on, so it's never the same one.
-pub data Line { is_retraction: Bool, left: Piece, sign: Sign, step: Step }
+// A fragment is its position in `sherds`.
+pub data Dig { sherds: List<Sherd>, lines: List<Line> } where sherds.size >= 2
 
-pub data Dig { sherds: [Sherd; 6], lines: List<Line> }
+pub data Said { line: Int, is_retraction: Bool, left: Int, sign: Sign, right: Int }
 
-fn Line.right(self) -> Int { (@left + @step) % 6 }
+// Generated digs are small. This one can be any size, and has joins enough for large vessels.
+pub fn Dig.random(seed: Int, size: Size) -> Dig {
+  var rng = random.new(seed), sherds = List<Sherd>(), lines = List<Line>()
+  for _ in 0..size {
+    sherds.push(Sherd {
+      layer: Layer.all.get(rng.below(5)),
+      clay: Clay.all.get(rng.below(7)),
+      rim: if rng.chance(0.3) { :body } else { :near(rng.between(0, 6), rng.between(-1, 1)) },
+    })
+  }
 
-pub fn Line.statement(self) -> Text { "7.{@left} {@sign.text} 7.{@right()}" }
+  for _ in 0..size {
+    if rng.chance(0.25) and rng.choice(lines) is some(earlier) {
+      steps = earlier.steps.first_items(rng.between(1, 3))
+      lines.push(Line { ..earlier, steps, is_retraction: not earlier.is_retraction })
+      continue
+    }
 
-pub fn Line.is_like(self, other: Line) -> Bool {
-  @sign == other.sign and Set.of([Int(@left), @right()]) == Set.of([Int(other.left), other.right()])
+    var steps = List<(Sign, u16)>()
+    for _ in 0..rng.below(4) {
+      steps.push((Sign.all.get(rng.below(5)) else :joins, u16(rng.below(size))))
+    }
+
+    start = u16(rng.below(size))
+    lines.push(Line { is_retraction: rng.chance(0.02), start, steps, has_comment: rng.chance(0.2) })
+  }
+
+  Dig { sherds, lines }
+}
+
+// Bags go from 998 to 1000 and pieces from 9 to 10, so that text would sort them wrongly.
+fn bag(fragment: Int) -> Text { "{998 + fragment / 3}" }
+fn piece(fragment: Int) -> Int { [1, 9, 10][fragment % 3] }
+fn label(fragment: Int) -> Text { "{bag(fragment)}.{piece(fragment)}" }
+
+fn abbreviated(fragment: Int, previous: Int) -> Text {
+  (own, earlier) = (bag(fragment), bag(previous))
+  if own == earlier { return ".{piece(fragment)}" }
+  if own[..own.size - 1] != earlier[..earlier.size - 1] { return label(fragment) }
+  "'{own.last_bytes(1)}.{piece(fragment)}"
+}
+
+fn Rim.hundredths(self) -> Int {
+  match self {
+    :body => 0
+    :near(tens, nudge) => (tens * 10_00 + nudge).clamp(0, 100_00)
+    :exactly(share) => share
+  }
+}
+
+fn decimal(hundredths: Int) -> Text {
+  (whole, rest) = (hundredths / 100, hundredths % 100)
+  if rest == 0 { return "{whole}" }
+  if rest % 10 == 0 { "{whole}.{rest / 10}" } else { "{whole}.{rest.zero_pad(2)}" }
 }
 
 pub fn Dig.finds(self) -> Text {
-  var text = "fragment,layer,clay,rim\n"
-  for piece, sherd in reverse @sherds {
-    text.add("7.{piece},{sherd.layer?.name else ""},{sherd.clay?.name else ""},{sherd.rim}\n")
+  var text = "layer,rim,weight,fragment,clay\n"
+  for at, sherd in reverse @sherds {
+    rim = if sherd.rim is :body { "" } else { decimal(sherd.rim.hundredths()) }
+    text.add("{sherd.layer?.text else ""},{rim},,{label(at)},{sherd.clay?.text else ""}\n")
   }
 
   text
 }
 
+pub fn Dig.said_in(self, line: Line, number: Int) -> List<Said> {
+  var said = List<Said>(), left = line.start % @sherds.size
+  for (sign, step) in line.steps {
+    right = (left + 1 + step % (@sherds.size - 1)) % @sherds.size
+    said.push(Said { line: number, is_retraction: line.is_retraction, left, sign, right })
+    left = right
+  }
+
+  said
+}
+
 pub fn Dig.notes(self) -> Text {
-  @lines
-    .map(line => "{if line.is_retraction { "retract " } else { "" }}{line.statement()}\n")
-    .join("")
+  var text = ""
+  for at, line in @lines {
+    for step, said in @said_in(line, at + 1) {
+      if step == 0 {
+        text.add("{if line.is_retraction { "retract " } else { "" }}{label(said.left)}")
+      }
+
+      text.add(" {said.sign.text} {abbreviated(said.right, said.left)}")
+    }
+
+    text.add(if line.has_comment { " # 998.1 + .9\n" } else { "\n" })
+  }
+
+  text
+}
+
+pub fn Said.statement(self) -> Text { "{label(@left)} {@sign.text} {label(@right)}" }
+
+fn Said.citation(self) -> Text { "line {@line}: {@statement()}" }
+
+pub fn Said.is_like(self, other: Said) -> Bool {
+  @sign == other.sign and [(@left, @right), (@right, @left)].has((other.left, other.right))
+}
+
+// Replays the notes in order. Returns what stands at the end, and the retractions of nothing.
+fn Dig.replay(self) -> (List<Said>, List<Said>) {
+  var ever = List<Said>(), standing = List<Said>(), strays = List<Said>()
+  for at, line in @lines {
+    for said in @said_in(line, at + 1) {
+      if not said.is_retraction {
+        ever.push(said)
+        standing.push(said)
+      } else if ever.any(was => was.is_like(said)) {
+        standing.retain(was => not was.is_like(said))
+      } else {
+        strays.push(said)
+      }
+    }
+  }
+
+  (standing, strays)
+}
+
+// Returns the whole group of each fragment.
+fn Dig.groups(self, standing: [Said]) -> List<List<Int>> {
+  var groups: List<List<Int>> = List.filled_by(@sherds.size, fragment => [fragment])
+  for said in standing {
+    if said.sign != :joins or groups[said.left].has(said.right) { continue }
+    merged = (groups[said.left] + groups[said.right]).sorted()
+    for fragment in merged { groups[fragment] = merged }
+  }
+
+  groups
 }
 
 // Cites the standing statements with this sign that run between these two sets of fragments.
-fn Dig.cited(self, sign: Sign, one: [Int], other: [Int]) -> List<Text> {
-  var found = List<Text>()
-  for at, line in @lines {
-    is_between = (one.has(line.left) and other.has(line.right()))
-      or (other.has(line.left) and one.has(line.right()))
-    if line.sign == sign and is_between and @stands(at) { found.push(@citation(at)) }
-  }
-
-  found
-}
-
-fn Dig.citation(self, at: Size) -> Text { "line {at + 1}: {@lines[at].statement()}" }
-
-fn Dig.stands(self, at: Size) -> Bool {
-  not @lines[at..].any(later => later.is_retraction and later.is_like(@lines[at]))
-}
-
-fn Dig.group_of(self, piece: Int) -> List<Int> {
-  var group: List<Int> = [piece]
-  for _ in 0..5 {
-    group = [0, 1, 2, 3, 4, 5].filter(
-      other => group.has(other) or @cited(:joins, group, [other]).size > 0
+fn cited(standing: [Said], sign: Sign, one: [Int], other: [Int]) -> List<Text> {
+  standing
+    .filter(said => said.sign == sign)
+    .filter(
+      said => (one.has(said.left) and other.has(said.right))
+        or (other.has(said.left) and one.has(said.right))
     )
-  }
-
-  group
+    .map(said => said.citation())
 }
 
-fn Dig.rim(self, group: [Int]) -> Int { group.sum(piece => @sherds[piece].rim) }
+fn Dig.rim(self, group: [Int]) -> Int { group.sum(at => @sherds[at].rim.hundredths()) }
 
 fn Dig.clays(self, group: [Int]) -> List<Text> {
-  Clay.all
-    .filter(clay => group.any(piece => @sherds[piece].clay == clay))
-    .map(clay => copy clay.name)
+  Clay.all.filter(clay => group.any(at => @sherds[at].clay == clay)).map(clay => copy clay.text)
 }
 
-fn Dig.layers(self, group: [Int]) -> List<Text> {
-  Layer.all
-    .filter(layer => group.any(piece => @sherds[piece].layer == layer))
-    .map(layer => copy layer.name)
+fn Dig.layers(self, group: [Int]) -> List<Int> {
+  Layer.all.filter(layer => group.any(at => @sherds[at].layer == layer)).map(layer => Int(layer))
 }
 
-fn Dig.faults(self, group: [Int]) -> List<Text> {
+fn listed_layers(layers: [Int]) -> Text {
+  listed("layer", layers.map(at => copy Layer.all[at].text))
+}
+
+fn Dig.faults(self, standing: [Said], group: [Int]) -> List<Text> {
   var faults = List<Text>(), shares = List<Text>(), clays = List<Text>()
-  for piece in group {
-    if @sherds[piece].rim > 0 { shares.push("7.{piece} has {@sherds[piece].rim}%") }
-    if @sherds[piece].clay is some(clay) { clays.push("7.{piece} is {clay.name}") }
+  for at in group {
+    if @rim([at]) > 0 { shares.push("{label(at)} has {decimal(@rim([at]))}%") }
+    if @sherds[at].clay is some(clay) { clays.push("{label(at)} is {clay.text}") }
   }
 
-  if @rim(group) > 100 {
-    faults.push("has more than one full rim, {@rim(group)}%: {shares.join(", ")}")
+  if @rim(group) > 100_00 {
+    faults.push("has more than one full rim, {decimal(@rim(group))}%: {shares.join(", ")}")
   }
 
-  if @clays(group).size == 2 { faults.push("mixes clays: {clays.join(", ")}") }
-  faults
-    + @cited(:apart, group, group).map(note => "has fragments that can't share a pot, by {note}")
+  if @clays(group).size >= 2 { faults.push("mixes clays: {clays.join(", ")}") }
+  faults + cited(standing, :apart, group, group)
+    .map(note => "has fragments that can't share a pot, by {note}")
 }
 
-fn Dig.objections(self, one: [Int], other: [Int]) -> List<Text> {
+fn Dig.objections(self, standing: [Said], one: [Int], other: [Int]) -> List<Text> {
   var objections = List<Text>()
-  if @rim(one + other) > max(100, max(@rim(one), @rim(other))) {
-    objections.push("together they have more than one full rim, {@rim(one + other)}%")
+  if @rim(one + other) > max(100_00, max(@rim(one), @rim(other))) {
+    objections.push("together they have more than one full rim, {decimal(@rim(one + other))}%")
   }
 
-  if @clays(one).size == 1 and @clays(other).size == 1 and @clays(one) != @clays(other) {
+  (own, others) = (@clays(one).size, @clays(other).size)
+  if own > 0 and others > 0 and @clays(one + other).size == own + others {
     objections.push("their clays differ")
   }
 
-  if @cited(:apart, one, other).first() is some(note) {
+  if cited(standing, :apart, one, other).first() is some(note) {
     objections.push("they can't share a pot, by {note}")
   }
 
@@ -120,16 +231,16 @@ fn Dig.objections(self, one: [Int], other: [Int]) -> List<Text> {
 }
 
 fn name(group: [Int]) -> Text {
-  "{if group.size == 1 { "fragment" } else { "vessel" }} 7.{group[0]}"
+  "{if group.size == 1 { "fragment" } else { "vessel" }} {label(group[0])}"
 }
 
 fn mark(faults: [Text]) -> Str {
   if faults.is_empty() { "" } else { " (flagged)" }
 }
 
-fn listed(label: Str, names: [Text]) -> Text {
-  if names.is_empty() { return "{label} unknown" }
-  "{label}{if names.size > 1 { "s" } else { "" }} {names.join(", ")}"
+fn listed(noun: Str, names: [Text]) -> Text {
+  if names.is_empty() { return "{noun} unknown" }
+  "{noun}{if names.size > 1 { "s" } else { "" }} {names.join(", ")}"
 }
 
 fn or_none(text: Str) -> Str {
@@ -138,49 +249,46 @@ fn or_none(text: Str) -> Str {
 
 // Returns the report, and whether it has a contradiction.
 pub fn Dig.report(self) -> (Text, Bool) {
+  (standing, strays) = @replay()
+  groups = @groups(standing)
   var vessels = "", unjoined = "", resemblances = "", contradictions = "", layers = ""
-  var spans = Map<List<Text>, List<Text>>()
-  for piece in 0..6 {
-    group = @group_of(piece)
-    if group[0] != piece { continue }
-    faults = @faults(group)
+  var spans = Map<List<Int>, List<Text>>()
+  for at, group in groups {
+    if group[0] != at { continue }
+    faults = @faults(standing, group)
     title = "{name(group)}{mark(faults)}"
-    line = "  {title}: rim {@rim(group)}%; {listed("clay", @clays(group))}; {listed("layer", @layers(group))}\n"
+    line = "  {title}: rim {decimal(@rim(group))}%; {listed("clay", @clays(group))}; {listed_layers(@layers(group))}\n"
     if group.size == 1 {
       unjoined.add(line)
     } else {
-      vessels.add("{line}    {group.map(member => "7.{member}").join(", ")}\n")
+      vessels.add("{line}    {group.map(member => label(member)).join(", ")}\n")
     }
 
     if @layers(group).size > 1 { spans.get_or_insert(@layers(group), []).push(title) }
     if faults.is_empty() { continue }
     contradictions.add("  {name(group)}\n    {faults.join("\n    ")}\n    was formed by\n")
-    for note in @cited(:joins, group, group) { contradictions.add("      {note}\n") }
+    for note in cited(standing, :joins, group, group) { contradictions.add("      {note}\n") }
   }
 
-  for at, line in @lines {
-    if line.sign != :like or not @stands(at) { continue }
-    (one, other) = (@group_of(line.left), @group_of(line.right()))
-    if one == other { continue }
-    objections = @objections(one, other)
-    title = "  {name(one)} may belong with {name(other)}, by {@citation(at)}"
+  for said in standing {
+    (one, other) = (groups[said.left], groups[said.right])
+    if said.sign != :like or one == other { continue }
+    objections = @objections(standing, one, other)
+    title = "  {name(one)} may belong with {name(other)}, by {said.citation()}"
     resemblances.add("{title}{mark(objections)}\n")
     if objections.size > 0 {
       contradictions.add("{title}\n    but {objections.join("\n    but ")}\n")
     }
   }
 
-  for at, line in @lines {
-    if line.is_retraction
-        and not @lines[..at].any(was => not was.is_retraction and was.is_like(line)) {
-      contradictions.add(
-        "  line {at + 1} retracts {line.statement()}, which no earlier line says\n"
-      )
-    }
+  for said in strays {
+    contradictions.add(
+      "  line {said.line} retracts {said.statement()}, which no earlier line says\n"
+    )
   }
 
   for span in spans.keys().sorted() {
-    layers.add("  {listed("layer", span)}: {spans[span].join(", ")}\n")
+    layers.add("  {listed_layers(span)}: {spans[span].join(", ")}\n")
   }
 
   text = [
