@@ -2,6 +2,7 @@
 """Runs the built program, $PROGRAM, on a dig far larger than a real one."""
 
 import os
+import re
 import subprocess
 import sys
 
@@ -17,6 +18,13 @@ def run(arguments, notes, exit_code):
     return result.stdout
 
 
+def groups_in(report):
+    """Reads back every group that the report prints."""
+    vessels, unjoined = report.split("\n\n")[:2]
+    joined = [line.split(", ") for line in re.findall(r"^    (.*)", vessels, re.M)]
+    return joined + [[fragment] for fragment in re.findall(r"^  fragment (.*?):", unjoined, re.M)]
+
+
 with open("finds", "w") as file:
     file.write("fragment,layer,clay,rim\n")
     file.writelines(f"{fragment},{at % 1000},grey,10\n" for at, fragment in enumerate(FRAGMENTS))
@@ -24,16 +32,25 @@ with open("finds", "w") as file:
 # Each bag holds exactly one pot, and resembles the next bag's.
 pots = [f"{bag}.0+.1+.2+.3+.4+.5+.6+.7+.8+.9" for bag in range(1000, 1000 + COUNT // 10)]
 alike = [f"{a} ~ {b}" for a, b in zip(FRAGMENTS[::10], FRAGMENTS[10::10])]
-assert run("vessels finds notes", pots, 0).count(": rim 100%;") == COUNT // 10
-assert run("vessels finds notes", pots + alike, 1).count("full rim, 200%") == len(alike)
+bags = [FRAGMENTS[at:at + 10] for at in range(0, COUNT, 10)]
+report = run("vessels finds notes", pots, 0)
+assert report.count(": rim 100%;") == COUNT // 10 and groups_in(report) == bags
+assert report.split("Layers linked by joins")[1].count("vessel ") == len(bags)
+report = run("vessels finds notes", pots + alike, 1)
+assert report.count("full rim, 200%") == len(alike) and groups_in(report) == bags
+assert report.count(" may belong with ") == 2 * len(alike)
 
 # One chain joins everything, a note at a time and last fragment first.
 chain = [f"{a} + {b}" for a, b in zip(FRAGMENTS, FRAGMENTS[1:])][::-1]
+citations = [f"line {number}: {note}" for number, note in enumerate(chain, 1)]
 report = run("vessels finds notes", chain, 1)
-assert f"vessel 1000.0 (flagged): rim {COUNT * 10}%" in report
-assert report.count("\n      line ") == len(chain)
-assert run("expand notes", chain, 0).count("\n") == len(chain)
+assert f"vessel 1000.0 (flagged): rim {COUNT * 10}%" in report and groups_in(report) == [FRAGMENTS]
+assert re.findall(r"([0-9.]+) has 10%", report) == FRAGMENTS
+assert re.findall(r"^      (.*)", report, re.M) == citations
+assert run("expand notes", chain, 0).splitlines() == citations
 
 # One very long note takes it all back.
 retraction = "retract " + " + ".join(FRAGMENTS)
-assert run("vessels finds notes", chain + [retraction], 0) == run("vessels finds notes", [], 0)
+report = run("vessels finds notes", chain + [retraction], 0)
+assert report == run("vessels finds notes", [], 0)
+assert groups_in(report) == [[fragment] for fragment in FRAGMENTS]
