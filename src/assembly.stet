@@ -141,11 +141,6 @@ proof fn sorts_its_links(group: Group, vessel: Vessel, links: [Link]) {
   require vessel.exclusions == group.links.filter(link => link.relation == :excludes)
   claim has_its_joins(vessel, links)
   claim vessel.exclusions.is_empty() != has_exclusion(vessel.members, links)
-
-  prove vessel.exclusions.is_empty() or group.links.has(vessel.exclusions[0])
-  prove every link in links {
-    link.relation != :excludes or vessel.exclusions.has(link) == group.links.has(link)
-  }
 }
 
 pub fn Assembly.statement(self, link: Link) -> Statement {

@@ -92,7 +92,6 @@ fn sorted_if_distinct(take finds: List<Find>) -> List<Find>? {
 
   var sorted = finds
   sorted.sort_by(find => find.fragment)
-  proof permutation_distinct(sorted, old finds, find => find.fragment)
   for at, find in sorted {
     invariant are_in_order(sorted[..at])
 

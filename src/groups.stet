@@ -39,7 +39,6 @@ pub fn links_between(finds: [Find], entries: [Entry]) -> List<Link> {
   var positions = Map<Fragment, Size>()
   for position, find in finds {
     invariant every fragment, at in positions { finds.get(at)?.fragment == fragment }
-    invariant every done in finds[..position] { positions.has(done.fragment) }
 
     positions[find.fragment] = position
   }

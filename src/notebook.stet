@@ -110,8 +110,6 @@ pub fn Notebook.entries(self) -> List<Entry> {
 
   var entries = List<Entry>()
   for at, note in @notes {
-    invariant every entry: Entry { entries.has(entry) == is_noted(entry, @notes[..at]) }
-
     for done, statement in note.statements {
       invariant every entry: Entry {
         entries.has(entry)

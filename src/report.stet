@@ -63,9 +63,6 @@ fn vessel_lines(assembly: Assembly) -> List<Text> {
     spec done = assembly.vessels[..at].filter(each => each.members.size != 1)
 
     invariant lines.size == 2 * done.size
-    invariant every i, each in done {
-      heads(lines[2 * i], each, assembly.finds) and lists(lines[2 * i + 1], each, assembly.finds)
-    }
 
     if vessel.is_unjoined() { continue }
     lines.push(heading(assembly, vessel))

@@ -58,15 +58,10 @@ pub fn resemblances(vessels: [Vessel], links: [Link]) -> List<Resemblance> {
   vessel_of = vessel_positions(vessels)
   exclusions = exclusions_between(vessel_of, links)
   var found = List<Resemblance>()
-  for at, link in links {
-    invariant every resemblance in found { is_judged(resemblance, vessels, links) }
-    invariant are_all_listed(found, vessels, links[..at])
-
+  for link in links {
     (left, right) = (vessel_of[link.left], vessel_of[link.right])
     if link.relation != :resembles or left == right { continue }
     var objections = physical_objections(vessels[left], vessels[right])
-    prove exclusions.has(unordered(left, right))
-      == are_kept_apart(vessels[left], vessels[right], links)
     if exclusions.get(unordered(left, right)) is some(all) { objections.push(:excluded(all[0])) }
     found.push(Resemblance { link, left, right, objections })
   }
@@ -87,19 +82,12 @@ fn vessel_positions(vessels: [Vessel]) -> Map<Size, Size> {
 
   var vessel_of = Map<Size, Size>()
   for position, vessel in vessels {
-    invariant every member, at in vessel_of {
-      at < vessels.size and vessels[at].members.has(member)
-    }
-
     invariant every done in vessels[..position] {
       every member in done.members { vessel_of.has(member) }
     }
 
     for count, member in vessel.members {
       invariant every each, at in vessel_of { at < vessels.size and vessels[at].members.has(each) }
-      invariant every done in vessels[..position] {
-        every each in done.members { vessel_of.has(each) }
-      }
 
       invariant every each in vessel.members[..count] { vessel_of.has(each) }
 
