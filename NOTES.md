@@ -27,7 +27,8 @@
 - A standing statement about an unlisted fragment, or about a fragment and itself, is refused. A
   retracted one isn't, so such a slip can be retracted. An unreadable line has to be edited.
 - Both files are UTF-8, and their lines end with LF or CR LF.
-- A fragment that's in the finds list twice is refused. Other columns and blank rows are ignored.
+- A fragment that's in the finds list twice is refused, and so is one of its four columns that's
+  there twice. Other columns are ignored, and so are rows whose cells are all blank.
 - A finds list with `"` as a ditto mark is refused, since to CSV two of them quote the rows between.
 - Clays and layers are compared as they're spelled, including case, apart from spaces around them.
   An unknown clay conflicts with none.

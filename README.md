@@ -62,21 +62,48 @@ It's a CSV file with the columns `fragment`, `layer`, `clay` and `rim`, as in ex
 will be saved as 1041.1.
 
 ## What's proved
-Once the files have been read into finds and statements:
-- Every fragment is in exactly one group.
+The proofs start where a line has been read as a note and a row as a find, and end at what `vessels`
+prints. They cover runs that finish, so they don't rule out a crash or running out of memory.
+
+**Nothing is lost on the way in.**
+- Each row below the header gives exactly one find, unless all its cells are blank, and no fragment
+  is there twice. Splitting the file into rows and cells is left to Stet's CSV library.
+- Every statement of every note is taken into account, with the number of its line.
+- The finds list is refused only if it isn't CSV, its header or a row can't be read, or it lists a
+  fragment twice. Notes that both readers read alike are refused only for a CR alone, or for a
+  standing statement about an unlisted fragment, or about a fragment and itself.
+
+**The groups keep the rules,** which src/rules.stet and the claims on `Assembly` state.
+- Every listed fragment is in exactly one group.
 - Two fragments share a group exactly when joins that haven't been retracted connect them. So
   resemblance never merges groups.
 - A group is flagged exactly when it has more than one full rim, mixes clays, or holds fragments
   that can't share a pot. It carries all the joins that formed it, and no others.
-- What stands after a join is retracted is the same as if it had never been noted, and the groups
-  are made from what stands.
+- The groups and resemblances are the same as if a retracted join had never been noted.
+- Every resemblance between two groups is found. It's contradicted exactly when both have some rim
+  and together more than one, both have known clays and share none, or a note keeps them apart.
+- A retraction is a contradiction exactly when no earlier line says its statement.
+- Layers are linked exactly when one vessel has fragments from each.
+
+**The report shows them.**
+- Its first two sections name each fragment once, under its own group, and mark just the vessels
+  that are flagged.
+- Each flagged vessel is listed under Contradictions with every join that formed it and that join's
+  line. If it has more than one full rim, the report says so.
+- Once the report is printed, the exit code is 1 if it lists a contradiction, and otherwise 0.
 
 ## What's checked on every run
 The new reader and the Python one have to expand every line in the same way. It's proved that
-reading the notes can't succeed otherwise, but nothing is proved about the Python.
+Python is handed the file's lines whole, comments included, and that no result is printed unless its
+answers are the new reader's. Nothing is proved about the Python, or about src/old_notes.py, which
+converts its answers.
 
 ## What's only tested
-Reading both files, including which input is refused; objections to a resemblance; retractions that
-match nothing; linked layers; the exit codes; and printing the report, with its flags and notes.
-The two readers are compared on generated and damaged notes, and the whole report is compared with
-a plain model's. A script runs 100,000 fragments, which take about two seconds.
+- What one line of shorthand, the header or one row means, and which of those can't be read.
+- The rest of the report's wording: the figures, clays and layers that it prints, the reasons that
+  it gives, and its lines on resemblances, retractions and linked layers. So is the order of vessels.
+- What `expand` prints, the messages for mistakes, and exit codes 2 to 4.
+
+The two readers are compared on generated and damaged notes. The whole report is compared with a
+plain model's, on generated digs and on two of 400 fragments. A script runs 100,000 fragments, which
+take about two seconds, and reads every one of them back from the report.
