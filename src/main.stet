@@ -50,6 +50,7 @@ fn run(command: Command) -> u8 {
 
   // Nothing is printed until the readers have agreed, and all that they read is assembled.
   claim before io.write_stdout(_) { Notebook.read returned _ }
+  claim never uses Stdout except [io.write_stdout]
   claim before Assembly.of(finds, entries) {
     (any read_finds(_) returned listed { listed == finds })
       and any Notebook.read(_) returned notebook { notebook.entries() == entries }
