@@ -50,6 +50,14 @@ test "ditto marks can't hide a row" {
     == [`finds line 2: a ditto mark (") would hide the rows after it, so write the cell in full`]
 }
 
+test "a stray quote can't hide the rows up to an inch mark" {
+  rows = `1.1,a,b,60,"worn, burnt` + "\n1.2,a,b,60,\n" + `1.3,a,b,5,wall 2"`
+  expect mistakes_in("fragment,layer,clay,rim,note\n{rows}")
+    == ["finds line 2: this row runs on into the rows below it, so look for a stray quote"]
+  expect mistakes_in("fragment,layer,clay,rim,\"note\n1.3,a,b,5,wall 2\"\n1.4,a,b,5,")
+    == ["the header of the finds list runs on into the rows below it"]
+}
+
 test "a description may have several lines" {
   note = each("worn,\nburnt, pitted, thin, flaking,\n", "\nworn\n", ",,,,")
   expect read_finds("fragment,layer,clay,rim,note\n1.1,a,b,5,\"{note}\"").size == 1
