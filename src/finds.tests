@@ -58,6 +58,44 @@ test "a stray quote can't hide the rows up to an inch mark" {
     == ["the header of the finds list runs on into the rows below it"]
 }
 
+// A header and three rows. `shift` moves that many columns from the right to the left.
+fn sheet(shift: Size, note: Str = "worn") -> List<List<Text>> {
+  var rows: List<List<Text>> = [["fragment", "layer", "clay", "rim", "note"]]
+  for piece in 1..=3 { rows.push(["1.{piece}", "a", "b", "5", note]) }
+  rows.map(row => row[5 - shift..] + row[..5 - shift])
+}
+
+fn written(rows: [List<Text>], ending: Str = "\n") -> Text {
+  rows.map(row => row.join(",")).join(ending)
+}
+
+fn expect_refused_or_whole(text: Str) {
+  finds = read_finds(text) catch refusal {
+    expect (text, refusal.messages.is_empty()) == (text, false)
+    return
+  }
+
+  expect (text, finds.map(find => "{find.fragment}").join(" ")) == (text, "1.1 1.2 1.3")
+}
+
+test "wherever two stray quotes fall, no fragment is lost without a word" {
+  (shift, ending) = (each(0..5), each("\n", "\r\n"))
+  (opening, closing) = (each(`"`, `" `, `"thin, `), each(`"`, ` 2"`, `, 2"`))
+  for first in 0..20 {
+    for last in first..20 {
+      var rows = sheet(shift)
+      rows[first / 5][first % 5].insert(0, opening)
+      rows[last / 5][last % 5].add(closing)
+      expect_refused_or_whole(written(rows, ending))
+    }
+  }
+}
+
+test "a description may name other fragments, in any column" {
+  note = each("joins 1.2, 1.3,\n1.4, 1.5", "wall in mm:\n4.5, 5.5\nworn", "1.2, 1.3, 1.4, 1.5, 1.6")
+  expect read_finds(written(sheet(each(0..5), "\"{note}\""))) == read_finds(written(sheet(0)))
+}
+
 test "a description may have several lines" {
   note = each("worn,\nburnt, pitted, thin, flaking,\n", "\nworn\n", ",,,,")
   expect read_finds("fragment,layer,clay,rim,note\n1.1,a,b,5,\"{note}\"").size == 1
