@@ -30,6 +30,8 @@
 - A fragment that's in the finds list twice is refused, and so is one of its four columns that's
   there twice. Other columns are ignored, and so are rows whose cells are all blank.
 - A finds list with `"` as a ditto mark is refused, since to CSV two of them quote the rows between.
+- A cell may have several lines, but a row is refused if two of its lines look like rows, since a
+  stray quote would hide them. Such a line has a fragment's number between commas, and enough cells.
 - Clays and layers are compared as they're spelled, including case, apart from spaces around them.
   An unknown clay conflicts with none.
 - A resemblance between two groups is a contradiction if both have some rim and together they have

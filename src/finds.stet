@@ -65,16 +65,17 @@ fn finds_in(rows: [List<Text>]) -> List<Find>? {
   // **A good list is read.** A refusal takes a bad header, a bad row or a fragment listed twice.
   claim if result is none and rows.size > 0 {
     names = column_names(rows[0])
-    not header_mistakes(names).is_empty() or any at in 1..rows.size {
+    not header_mistakes(rows[0]).is_empty() or any at in 1..rows.size {
       find_in(names, rows[at]) is none or any earlier in 1..at {
         find_in(names, rows[earlier])?.fragment == find_in(names, rows[at])?.fragment
       }
     }
   }
 
-  names = column_names(try rows.first())
-  if not header_mistakes(names).is_empty() { return none }
+  header = try rows.first()
+  if not header_mistakes(header).is_empty() { return none }
 
+  names = column_names(header)
   var finds = List<Find>()
   for at in 1..rows.size {
     invariant finds.size == at - 1
@@ -117,10 +118,11 @@ fn refusal(text: Str) -> Refusal {
 
 fn add_mistakes(text: Str, edit messages: List<Text>) {
   var rows = csv.reader(text, ','), first_lines = Map<Fragment, Int>()
-  names = if next_filled(edit rows) { column_names(rows.row) } else { [] }
-  messages.append(header_mistakes(names))
+  header: List<Text> = if next_filled(edit rows) { rows.row } else { [] }
+  messages.append(header_mistakes(header))
   if not messages.is_empty() { return }
 
+  names = column_names(header)
   while next_filled(edit rows) {
     find = read_row(names, rows.row) catch e {
       messages.push("finds line {rows.line}: {e.why}")
@@ -148,7 +150,12 @@ fn is_filled(row: [Text]) -> Bool { row.any(cell => not cell.is_blank()) }
 
 fn column_names(header: [Text]) -> List<Text> { header.map(name => name.trim().lower_ascii()) }
 
-fn header_mistakes(names: [Text]) -> List<Text> {
+fn header_mistakes(header: [Text]) -> List<Text> {
+  if lines_of(header)[1..].any(line => looks_like_a_row(line, columns.size)) {
+    return ["the header of the finds list runs on into the rows below it"]
+  }
+
+  names = column_names(header)
   columns.filter_map(column => match names.count(name => name == column) {
     0 => some("the finds list has no column named {column}")
     1 => none
@@ -165,6 +172,10 @@ fn read_row(names: [Text], row: [Text]) -> Find {
     fail BadRow { why: `a ditto mark (") would hide the rows after it, so write the cell in full` }
   }
 
+  if lines_of(row).count(line => looks_like_a_row(line, names.size)) > 1 {
+    fail BadRow { why: "this row runs on into the rows below it, so look for a stray quote" }
+  }
+
   fragment = shorthand.read_fragment(cell(names, row, "fragment") else "")
     else fail BadRow { why: "expected a fragment, such as 1041.3" }
   rim = read_rim(cell(names, row, "rim") else "0")
@@ -179,6 +190,15 @@ fn is_between_ditto_marks(cell: Str, column_count: Size) -> Bool {
     and cell.count(",") >= column_count - 1
     and cell.first_bytes(1) is "," | "\r" | "\n"
     and cell.last_bytes(1) is "," | "\n"
+}
+
+// A stray quote is valid CSV if any later cell happens to close it, and the rows between then pass
+// for one description. So a row is also judged by its lines, as they'd read without their quotes.
+fn lines_of(row: [Text]) -> List<Text> { row.join(",").split('\n').map(line => copy line) }
+
+fn looks_like_a_row(line: Str, column_count: Size) -> Bool {
+  line.count(",") >= column_count - 1
+    and line.split(',').any(cell => shorthand.read_fragment(unicode.trim(cell)) is not none)
 }
 
 fn read_rim(text: Str) -> RimShare? { RimShare.of(try Percent.read(text)) }
