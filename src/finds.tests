@@ -50,6 +50,11 @@ test "ditto marks can't hide a row" {
     == [`finds line 2: a ditto mark (") would hide the rows after it, so write the cell in full`]
 }
 
+test "a ditto mark that a spreadsheet saved isn't taken for a clay" {
+  expect mistakes_in("{header}1.1,a,grey,\n" + `1.2,a,"""",`)
+    == ["finds line 3: the clay is a ditto mark, so write it in full"]
+}
+
 test "a stray quote can't hide the rows up to an inch mark" {
   rows = `1.1,a,b,60,"worn, burnt` + "\n1.2,a,b,60,\n" + `1.3,a,b,5,wall 2"`
   expect mistakes_in("fragment,layer,clay,rim,note\n{rows}")
