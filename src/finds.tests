@@ -55,6 +55,44 @@ test "a ditto mark that a spreadsheet saved isn't taken for a clay" {
     == ["finds line 3: the clay is a ditto mark, so write it in full"]
 }
 
+fn chars_with(property: Str) -> List<Char> {
+  ranges = unicode.property_ranges(property) else panic("no such property")
+  var chars = List<Char>()
+  for at in 0..ranges.size by 2 {
+    for code in ranges[at]..=ranges[at + 1] {
+      chars.push(Char.of(u32(code)) else panic("a surrogate"))
+    }
+  }
+
+  chars
+}
+
+// Returns a list of one find, as a spreadsheet would save it.
+fn saved(layer: Str, clay: Str) -> Text {
+  var out = csv.Writer.for_programs(',')
+  out.write_row(["fragment", "layer", "clay", "rim"])
+  out.write_row(["1.1", layer, clay, ""])
+  out.take_text()
+}
+
+test "no way of writing a ditto mark names a layer or a clay" {
+  for mark in chars_with("Quotation_Mark") + ['\u{3003}', '′', '\u{2033}', ','] {
+    for ditto in ["{mark}", "{mark}{mark}", " {mark} {mark}", "-{mark}-", "— {mark} —"] {
+      expect (ditto, mistakes_in(saved(ditto, "grey")), mistakes_in(saved("9", ditto)))
+        == (
+          ditto,
+          ["finds line 2: the layer is a ditto mark, so write it in full"],
+          ["finds line 2: the clay is a ditto mark, so write it in full"],
+        )
+    }
+  }
+}
+
+test "a name may have quotes in it, or be a sign" {
+  name = each(`"A"`, `3"`, "«灰»", "4′", "+", "-")
+  expect read_finds(saved(name, name)).map(find => (find.layer, find.clay)) == [(name, name)]
+}
+
 test "a stray quote can't hide the rows up to an inch mark" {
   rows = `1.1,a,b,60,"worn, burnt` + "\n1.2,a,b,60,\n" + `1.3,a,b,5,wall 2"`
   expect mistakes_in("fragment,layer,clay,rim,note\n{rows}")
