@@ -29,7 +29,8 @@
 - Both files are UTF-8, and their lines end with LF or CR LF.
 - A fragment that's in the finds list twice is refused, and so is one of its four columns that's
   there twice. Other columns are ignored, and so are rows whose cells are all blank.
-- A finds list with `"` as a ditto mark is refused, since to CSV two of them quote the rows between.
+- A layer or a clay that has a quotation mark or a comma, and no letter or digit, is refused as a
+  ditto mark. So is a bare `"` in any column, since to CSV two of them quote the rows between.
 - A cell may have several lines, but a row is refused if two of its lines look like rows, since a
   stray quote would hide them. Such a line has a fragment's number between commas, and enough cells.
 - Clays and layers are compared as they're spelled, including case, apart from spaces around them.

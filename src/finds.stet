@@ -180,7 +180,31 @@ fn read_row(names: [Text], row: [Text]) -> Find {
     else fail BadRow { why: "expected a fragment, such as 1041.3" }
   rim = read_rim(cell(names, row, "rim") else "0")
     else fail BadRow { why: "rim has to be a percentage from 0 to 100, with at most two decimals" }
-  Find { fragment, layer: cell(names, row, "layer"), clay: cell(names, row, "clay"), rim }
+  Find { fragment, layer: read_name(names, row, "layer"), clay: read_name(names, row, "clay"), rim }
+}
+
+fn read_name(names: [Text], row: [Text], column: Str) -> Text? {
+  name = try cell(names, row, column)
+  if is_ditto_mark(name) {
+    fail BadRow { why: "the {column} is a ditto mark, so write it in full" }
+  }
+
+  name
+}
+
+// A spreadsheet saves a ditto mark as a cell like any other, and may have curled it.
+fn is_ditto_mark(cell: Str) -> Bool {
+  chars = cell.char_list()
+  chars.any(c => is_quote_like(c))
+    and not chars.any(c => unicode.is_letter(c) or unicode.is_digit(c))
+}
+
+// Unicode's quotation marks, and also the comma, the primes and the ditto sign.
+fn is_quote_like(c: Char) -> Bool {
+  c is '"' | '\'' | ',' | '«' | '»' | '\u{2018}'..='\u{201f}' | '\u{2032}' | '\u{2033}'
+    or c is '\u{2039}' | '\u{203a}' | '\u{2e42}' | '\u{3003}' | '\u{300c}'..='\u{300f}'
+    or c is '\u{301d}'..='\u{301f}' | '\u{fe41}'..='\u{fe44}'
+    or c is '\u{ff02}' | '\u{ff07}' | '\u{ff62}' | '\u{ff63}'
 }
 
 // Two ditto marks in one column are valid CSV. They quote the end of one row and the start of a
