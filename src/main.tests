@@ -68,6 +68,13 @@ test "a comment can't swallow notes whose lines end with CR alone" with scenario
   })
 }
 
+test "a comment can't swallow the note after a word processor's line break" with scenarios {
+  with_notes("1.1 + .2  # Monday\u{2028}1.2 + .3\n", () => {
+    expect run_command("vessels finds notes")
+      == refused(2, ["notes line 1: a line has to end with LF or CR LF, and not U+2028"])
+  })
+}
+
 test "a file that can't be read is refused" with scenarios {
   with_notes([0xff], () => {
     expect run_command("expand x") == refused(2, [`"x": no such file or folder`])
