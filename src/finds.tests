@@ -1,3 +1,5 @@
+import ./characters { chars_with, line_breaks }
+
 const header = "fragment,layer,clay,rim\n"
 
 fn mistakes_in(text: Str) -> List<Text> {
@@ -53,18 +55,6 @@ test "ditto marks can't hide a row" {
 test "a ditto mark that a spreadsheet saved isn't taken for a clay" {
   expect mistakes_in("{header}1.1,a,grey,\n" + `1.2,a,"""",`)
     == ["finds line 3: the clay is a ditto mark, so write it in full"]
-}
-
-fn chars_with(property: Str) -> List<Char> {
-  ranges = unicode.property_ranges(property) else panic("no such property")
-  var chars = List<Char>()
-  for at in 0..ranges.size by 2 {
-    for code in ranges[at]..=ranges[at + 1] {
-      chars.push(Char.of(u32(code)) else panic("a surrogate"))
-    }
-  }
-
-  chars
 }
 
 // Returns a list of one find, as a spreadsheet would save it.
@@ -132,6 +122,10 @@ test "wherever two stray quotes fall, no fragment is lost without a word" {
       expect_refused_or_whole(written(rows, ending))
     }
   }
+}
+
+test "however the rows end, no fragment is lost without a word" {
+  expect_refused_or_whole(written(sheet(each(0..5)), "{each(line_breaks())}"))
 }
 
 test "a description may name other fragments, in any column" {

@@ -1,6 +1,7 @@
 // These tests run the real main, and the real Python, on a simulated machine.
 import glue
 import server/scenarios { CommandResult, run_command, start_command }
+import ./characters { line_breaks }
 import ./model { Dig, Line }
 import ./old_notes { OldNotes }
 import ./shorthand { read_note }
@@ -72,6 +73,19 @@ test "a comment can't swallow the note after a word processor's line break" with
   with_notes("1.1 + .2  # Monday\u{2028}1.2 + .3\n", () => {
     expect run_command("vessels finds notes")
       == refused(2, ["notes line 1: a line has to end with LF or CR LF, and not U+2028"])
+  })
+}
+
+test "however a line ends, the note after it isn't lost without a word" with scenarios {
+  ending = each(line_breaks())
+  with_notes("{each("", "# Monday", "1.1 + .2", "1.1 + .2 # worn")}{ending}1.2 + .3\n", () => {
+    result = run_command("expand notes")
+    if ending == '\n' {
+      expect result.exit_code == 0 and result.stdout.ends_with("line 2: 1.2 + 1.3\n")
+    } else {
+      expect result.exit_code == 2 and result.stdout == ""
+      expect result.stderr.starts_with("potsherd: notes line 1")
+    }
   })
 }
 
