@@ -26,7 +26,8 @@
 - Retracting what no earlier line says is a contradiction. Retracting something twice isn't.
 - A standing statement about an unlisted fragment, or about a fragment and itself, is refused. A
   retracted one isn't, so such a slip can be retracted. An unreadable line has to be edited.
-- Both files are UTF-8, and their lines end with LF or CR LF.
+- Both files are UTF-8, and their lines end with LF or CR LF. Notes with any other line break, such
+  as CR alone or U+2028, are refused, even if it's in a comment.
 - A fragment that's in the finds list twice is refused, and so is one of its four columns that's
   there twice. Other columns are ignored, and so are rows whose cells are all blank.
 - A layer or a clay that has a quotation mark or a comma, and no letter or digit, is refused as a

@@ -70,8 +70,8 @@ prints. They cover runs that finish, so they don't rule out a crash or running o
   is there twice. Splitting the file into rows and cells is left to Stet's CSV library.
 - Every statement of every note is taken into account, with the number of its line.
 - The finds list is refused only if it isn't CSV, its header or a row can't be read, or it lists a
-  fragment twice. Notes that both readers read alike are refused only for a CR alone, or for a
-  standing statement about an unlisted fragment, or about a fragment and itself.
+  fragment twice. Notes that both readers read alike are refused only for a line break other than LF
+  or CR LF, or for a standing statement about an unlisted fragment, or about a fragment and itself.
 
 **The groups keep the rules,** which src/rules.stet and the claims on `Assembly` state.
 - Every listed fragment is in exactly one group.

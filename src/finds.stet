@@ -1,6 +1,7 @@
 // The finds list, a CSV file that gives each fragment's layer, clay and share of a rim.
 import csv
 import unicode
+import ./line_breaks { is_line_break }
 import ./note { Fragment }
 import ./refusal { Refusal }
 import ./shorthand
@@ -218,7 +219,9 @@ fn is_between_ditto_marks(cell: Str, column_count: Size) -> Bool {
 
 // A stray quote is valid CSV if any later cell happens to close it, and the rows between then pass
 // for one description. So a row is also judged by its lines, as they'd read without their quotes.
-fn lines_of(row: [Text]) -> List<Text> { row.join(",").split('\n').map(line => copy line) }
+fn lines_of(row: [Text]) -> List<Text> {
+  unicode.split_where(row.join(","), is_line_break).map(line => copy line)
+}
 
 fn looks_like_a_row(line: Str, column_count: Size) -> Bool {
   line.count(",") >= column_count - 1

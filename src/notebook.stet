@@ -1,4 +1,5 @@
 // A file of notes, one on each line, which both readers have read in the same way.
+import ./line_breaks { first_line_break }
 import ./note { Note }
 import ./old_notes { OldNotes }
 import ./refusal { Refusal, refuse_if_any }
@@ -24,14 +25,14 @@ pub fn Notebook.read(text: Str) -> Notebook {
 
   // **Good notes are read.** A refusal takes a bad line, or an old reader that didn't agree.
   claim if fails {
-    text.lines().any(line => line.has('\r') or new_reading(line) is none)
+    text.lines().any(line => first_line_break(line) is not none or new_reading(line) is none)
       or any OldNotes.read(_) returned answer {
         not (answer is :ok(by_old) and by_old == text.lines().map(line => new_reading(line)))
       }
   }
 
   lines = text.lines()
-  refuse_bare_returns(lines)
+  refuse_odd_breaks(lines)
   readings = lines.map(line => new_reading(line))
   require_agreement(readings, old_readings(lines))
   if readings.has(none) {
@@ -42,11 +43,13 @@ pub fn Notebook.read(text: Str) -> Notebook {
   Notebook { notes }
 }
 
-// An editor may show a carriage return as a line break. To the readers it isn't one, so a comment
-// before it would silently swallow the notes after it.
-fn refuse_bare_returns(lines: [Str]) {
-  if lines.find_where(line => line.has('\r')) is some(at) {
-    message: Text = "notes line {at + 1}: a line has to end with LF or CR LF, and not CR alone"
+// To the readers such a break doesn't end the line, so a comment before it would silently swallow
+// the notes after it.
+fn refuse_odd_breaks(lines: [Str]) {
+  for at, line in lines {
+    c = first_line_break(line) else continue
+    name: Text = if c == '\r' { "CR alone" } else { "U+{Int(c).hex(4).upper_ascii()}" }
+    message: Text = "notes line {at + 1}: a line has to end with LF or CR LF, and not {name}"
     fail Refusal { cause: :bad_input, messages: [message] }
   }
 }
