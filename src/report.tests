@@ -23,6 +23,12 @@ test "a vessel has its fragments' rim, clay and layers" {
     == ["fragment 7.1: rim 0%; clay unknown; layer unknown"]
 }
 
+test "names that are spelled alike are one clay and one layer" {
+  finds = ["1.1,9,gr\u{e8}s,", "1.2,9\u{200b},gre\u{300}s,", "1.3,\u{200b},\u{200b},"]
+  expect lines_under("Vessels", finds, ["1.1 + .2 + .3"])[0]
+    == "vessel 1.1: rim 0%; clay gr\u{e8}s; layer 9"
+}
+
 test "a dig may have no finds" {
   expect lines_under(each("Vessels", "Unjoined"), [], []) == ["none"]
 }
