@@ -78,6 +78,22 @@ test "no way of writing a ditto mark names a layer or a clay" {
   }
 }
 
+test "what can't be seen at the ends of a cell changes nothing" {
+  for c in chars_with("White_Space") + chars_with("Default_Ignorable_Code_Point") {
+    rows = sheet(0, note: "") + [["1.4", "", "", "", ""]]
+    padded = rows.map(row => row.map(cell => "\"{c}{cell}{c}\""))
+    expect (c, mistakes_in(written(padded))) == (c, [])
+    expect (c, read_finds(written(padded))) == (c, read_finds(written(rows)))
+  }
+}
+
+test "it makes no difference how an accent is encoded" (name: Text) {
+  (one, other) = (unicode.nfc("\u{e8}{name}"), unicode.nfd("\u{e8}{name}"))
+  expect mistakes_in(saved(one, one)) == mistakes_in(saved(other, other))
+  finds = read_finds(saved(one, one)) catch _ { return }
+  expect read_finds(saved(other, other)) == finds
+}
+
 test "a name may have quotes in it, or be a sign" {
   name = each(`"A"`, `3"`, "«灰»", "4′", "+", "-")
   expect read_finds(saved(name, name)).map(find => (find.layer, find.clay)) == [(name, name)]
