@@ -34,8 +34,8 @@
   ditto mark. So is a bare `"` in any column, since to CSV two of them quote the rows between.
 - A cell may have several lines, but a row is refused if two of its lines look like rows, since a
   stray quote would hide them. Such a line has a fragment's number between commas, and enough cells.
-- Clays and layers are compared as they're spelled, including case, apart from spaces around them.
-  An unknown clay conflicts with none.
+- Clays and layers are compared as they're spelled, including case, apart from spaces and invisible
+  characters around them, and how an accent is encoded. An unknown clay conflicts with none.
 - A resemblance between two groups is a contradiction if both have some rim and together they have
   more than one, if both have known clays and share none, or if a note says that they can't share a
   pot (the first such note is cited). Each is judged alone, since resemblance isn't transitive.

@@ -149,7 +149,7 @@ fn next_filled(edit rows: csv.Reader) -> Bool {
 
 fn is_filled(row: [Text]) -> Bool { row.any(cell => not cell.is_blank()) }
 
-fn column_names(header: [Text]) -> List<Text> { header.map(name => name.trim().lower_ascii()) }
+fn column_names(header: [Text]) -> List<Text> { header.map(name => as_seen(name).lower_ascii()) }
 
 fn header_mistakes(header: [Text]) -> List<Text> {
   if lines_of(header)[1..].any(line => looks_like_a_row(line, columns.size)) {
@@ -225,7 +225,7 @@ fn lines_of(row: [Text]) -> List<Text> {
 
 fn looks_like_a_row(line: Str, column_count: Size) -> Bool {
   line.count(",") >= column_count - 1
-    and line.split(',').any(cell => shorthand.read_fragment(unicode.trim(cell)) is not none)
+    and line.split(',').any(cell => shorthand.read_fragment(as_seen(cell)) is not none)
 }
 
 fn read_rim(text: Str) -> RimShare? { RimShare.of(try Percent.read(text)) }
@@ -233,6 +233,11 @@ fn read_rim(text: Str) -> RimShare? { RimShare.of(try Percent.read(text)) }
 // Returns none for a blank cell.
 fn cell(names: [Text], row: [Text], column: Str) -> Text? {
   at = names.find_where(name => name == column) else panic("the header was checked")
-  text = unicode.trim(row[at])
+  text = as_seen(row[at])
   if text.is_empty() { none } else { text }
+}
+
+// Pasted text may have invisible characters around it, or an accent apart from its letter.
+fn as_seen(cell: Str) -> Text {
+  unicode.nfc(unicode.trim_where(cell, c => c.is_space() or unicode.is_default_ignorable(c)))
 }
