@@ -32,10 +32,12 @@ pub spec fn are_disjoint(vessels: [Vessel]) -> Bool {
 }
 
 // Whether its rim, clays and layers are those that the finds list gives its fragments.
+// No layer is there twice, or it would seem to be linked to itself.
 pub spec fn Vessel.sums_up(self, finds: [Find]) -> Bool {
   @rim.units == @members.sum(member => finds.get(member)?.rim.units else 0)
     and (every name: Text { @clays.has(name) == has_clay(@members, finds, name) })
     and (every name: Text { @layers.has(name) == has_layer(@members, finds, name) })
+    and @layers.all_distinct(name => name)
 }
 
 spec fn has_clay(members: [Size], finds: [Find], name: Text) -> Bool {
@@ -84,6 +86,7 @@ fn clays_of(members: [Size], finds: [Find]) -> List<Text> {
 
 fn layers_of(members: [Size], finds: [Find]) -> List<Text> {
   claim every name: Text { result.has(name) == has_layer(members, finds, name) }
+  claim result.all_distinct(name => name)
 
   distinct(members.filter_map(member => finds[member].layer)).sorted_by(layer => layer_order(layer))
 }
