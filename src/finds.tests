@@ -107,6 +107,12 @@ test "a stray quote can't hide the rows up to an inch mark" {
     == ["the header of the finds list runs on into the rows below it"]
 }
 
+test "a stray quote can't hide a row that has a description of several lines" {
+  rows = "1.3,\"a,b,,5\n1.4,a\",b,\"worn\nburnt\",5"
+  expect mistakes_in("fragment,layer,clay,note,rim\n{rows}")
+    == ["finds line 2: this row runs on into the rows below it, so look for a stray quote"]
+}
+
 // A header and three rows. `shift` moves that many columns from the right to the left.
 fn sheet(shift: Size, note: Str = "worn") -> List<List<Text>> {
   var rows: List<List<Text>> = [["fragment", "layer", "clay", "rim", "note"]]
@@ -130,9 +136,11 @@ fn expect_refused_or_whole(text: Str) {
 test "wherever two stray quotes fall, no fragment is lost without a word" {
   (shift, ending) = (each(0..5), each("\n", "\r\n"))
   (opening, closing) = (each(`"`, `" `, `"thin, `), each(`"`, ` 2"`, `, 2"`))
+  described = each(0..=3)  // This row has a description of two lines, unless it's the header.
   for first in 0..20 {
     for last in first..20 {
       var rows = sheet(shift)
+      if described > 0 { rows[described][(4 + shift) % 5] = "\"worn\nburnt\"" }
       rows[first / 5][first % 5].insert(0, opening)
       rows[last / 5][last % 5].add(closing)
       expect_refused_or_whole(written(rows, ending))
