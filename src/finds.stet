@@ -1,7 +1,7 @@
 // The finds list, a CSV file that gives each fragment's layer, clay and share of a rim.
 import csv
 import unicode
-import ./line_breaks { is_line_break }
+import ./line_breaks { first_line_break, is_line_break }
 import ./note { Fragment }
 import ./refusal { Refusal }
 import ./shorthand
@@ -152,7 +152,7 @@ fn is_filled(row: [Text]) -> Bool { row.any(cell => not cell.is_blank()) }
 fn column_names(header: [Text]) -> List<Text> { header.map(name => as_seen(name).lower_ascii()) }
 
 fn header_mistakes(header: [Text]) -> List<Text> {
-  if lines_of(header)[1..].any(line => looks_like_a_row(line, columns.size)) {
+  if runs_on(header, lines => lines[1..].any(line => looks_like_a_row(line, columns.size))) {
     return ["the header of the finds list runs on into the rows below it"]
   }
 
@@ -173,7 +173,7 @@ fn read_row(names: [Text], row: [Text]) -> Find {
     fail BadRow { why: `a ditto mark (") would hide the rows after it, so write the cell in full` }
   }
 
-  if lines_of(row).count(line => looks_like_a_row(line, names.size)) > 1 {
+  if runs_on(row, lines => lines.count(line => looks_like_a_row(line, names.size)) > 1) {
     fail BadRow { why: "this row runs on into the rows below it, so look for a stray quote" }
   }
 
@@ -218,9 +218,18 @@ fn is_between_ditto_marks(cell: Str, column_count: Size) -> Bool {
 }
 
 // A stray quote is valid CSV if any later cell happens to close it, and the rows between then pass
-// for one description. So a row is also judged by its lines, as they'd read without their quotes.
-fn lines_of(row: [Text]) -> List<Text> {
-  unicode.split_where(row.join(","), is_line_break).map(line => copy line)
+// for one description. So this asks, of each cell that has several lines, whether `is_rows` holds
+// of the lines that the row would be without that cell's quotes.
+fn runs_on(row: [Text], is_rows: fn([Text]) -> Bool) -> Bool {
+  for at, cell in row {
+    if first_line_break(cell) is none { continue }
+    var lines: List<Text> = unicode.split_where(cell, is_line_break).map(line => copy line)
+    lines[0] = (row[..at] + [lines[0]]).join(",")
+    for later in row[at + 1..] { lines[lines.size - 1].add(",{later}") }
+    if is_rows(lines) { return true }
+  }
+
+  false
 }
 
 fn looks_like_a_row(line: Str, column_count: Size) -> Bool {
