@@ -7,6 +7,16 @@
   noted twice, one retraction withdraws both, since a join that's wrong is wrong whoever noted it.
 - **Should a contradiction undo a join?** We say no. The vessel is listed as the notes formed it, and
   flagged, since only the registrar can tell which note is at fault.
+- **Should a chain of resemblances be judged as a whole?** We judge each alone. So `1.1 ~ .2 ~ .3`
+  isn't a contradiction, even with 40% of a rim each, or with `1.1 ! .3`.
+- **Should an abbreviation carry?** We say no, so `1099.1 + '01.1` joins 1001.1, with no warning if
+  that's listed. A registrar who writes it as one writes years would mean 1101.1.
+- **Should names be compared more loosely?** We say no. `Grey` and `grey` are two clays, `0101` and
+  `101` are two layers, and `?`, `-` and `do.` are names like any other. Each can flag a sound vessel
+  or link layers, and two `do.` can hide mixed clays. The dig's own lists of names would settle it.
+- **Do descriptions in the finds list need several lines?** We allow them, and so have to guess
+  whether a quote is a stray. One can still hide a row that has a mistake of its own, such as a
+  mistyped fragment. Refusing every line break in a cell would close that gap.
 
 ## Rules that must always hold
 1. Every fragment in the finds list is in exactly one group.
@@ -32,6 +42,7 @@
   there twice. Other columns are ignored, and so are rows whose cells are all blank.
 - A layer or a clay that has a quotation mark or a comma, and no letter or digit, is refused as a
   ditto mark. So is a bare `"` in any column, since to CSV two of them quote the rows between.
+  A bare `""` is CSV's blank cell, and is read as one.
 - A cell may have several lines, but a row is refused if two of its lines look like rows, since a
   stray quote would hide them. Such a line has a fragment's number between commas, and enough cells.
 - Clays and layers are compared as they're spelled, including case, apart from spaces and invisible

@@ -39,8 +39,8 @@ With these notes,
       layers 101, 104: vessel 1041.1
 
 It exits with 0 if all is well, and with 1 if the report has a contradiction. It gives no report if
-the input has a mistake (2), or if the readers disagree or the old one fails (3). 4 means that the
-output couldn't be written.
+the input has a mistake or main.foreign is missing (2), or if the readers disagree or the old one
+fails (3). 4 means that the output couldn't be written.
 
 ## The notes
 Each line is one note, and `#` starts a comment. A fragment is `BAG.PIECE`.
@@ -59,7 +59,7 @@ Each line is one note, and `#` starts a comment. A fragment is `BAG.PIECE`.
 It's a CSV file with the columns `fragment`, `layer`, `clay` and `rim`, as in example/finds.csv.
 `rim` is the fragment's share of a full rim, in percent. Leave it blank for a body sherd, and leave
 `layer` or `clay` blank if it isn't known. In a spreadsheet, keep `fragment` as text, or 1041.10
-will be saved as 1041.1.
+will be saved as 1041.1. Write each layer and clay in full, and not as a ditto.
 
 ## What's proved
 The proofs start where a line has been read as a note and a row as a find, and end at what `vessels`
@@ -99,7 +99,8 @@ answers are the new reader's. Nothing is proved about the Python, or about src/o
 converts its answers.
 
 ## What's only tested
-- What one line of shorthand, the header or one row means, and which of those can't be read.
+- What one line of shorthand, the header or one row means, and which of those can't be read. That
+  includes noticing ditto marks, odd line breaks, and a stray quote that runs rows together.
 - The rest of the report's wording: the figures, clays and layers that it prints, the reasons that
   it gives, and its lines on resemblances, retractions and linked layers. So is the order of vessels.
 - What `expand` prints, the messages for mistakes, and exit codes 2 to 4.

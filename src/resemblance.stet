@@ -116,7 +116,7 @@ fn exclusions_between(vessel_of: Map<Size, Size>, links: [Link]) -> Map<(Size, S
 
 fn unordered(a: Size, b: Size) -> (Size, Size) { (min(a, b), max(a, b)) }
 
-// A vessel's own faults are flagged elsewhere, and don't count against what resembles it.
+// A vessel's own faults are flagged elsewhere, so an objection takes a rim or a clay on both sides.
 fn physical_objections(a: Vessel, b: Vessel) -> List<Objection> {
   claim result.has(:different_clay) == share_no_clay(a, b)
   claim result.any(each => each is :excess_rim(rim) and rim.units == a.rim.units + b.rim.units)
