@@ -1,31 +1,20 @@
 # Notes
 
 ## Open questions
-- **Is this the dig's shorthand?** SPEC.md gives no syntax and no sample, so the one in README.md is
-  ours, and python/join_notes.py stands for the older reader.
-- **Does a retraction withdraw one note, or the statement?** We took the statement. If a join was
-  noted twice, one retraction withdraws both, since a join that's wrong is wrong whoever noted it.
-- **Should a contradiction undo a join?** We say no. The vessel is listed as the notes formed it, and
-  flagged, since only the registrar can tell which note is at fault.
-- **Should a chain of resemblances be judged as a whole?** We judge each alone. So `1.1 ~ .2 ~ .3`
-  isn't a contradiction, even with 40% of a rim each, or with `1.1 ! .3`.
-- **Should an abbreviation carry?** We say no, so `1099.1 + '01.1` joins 1001.1, with no warning if
-  that's listed. A registrar who writes it as one writes years would mean 1101.1.
-- **Should names be compared more loosely?** We say no. `Grey` and `grey` are two clays, `0101` and
-  `101` are two layers, and `?`, `-` and `do.` are names like any other. Each can flag a sound vessel
-  or link layers, and two `do.` can hide mixed clays. The dig's own lists of names would settle it.
-- **Do descriptions in the finds list need several lines?** We allow them, and so have to guess
-  whether a quote is a stray. One can still hide a row that has a mistake of its own, such as a
-  mistyped fragment. Refusing every line break in a cell would close that gap.
+None.
 
 ## Rules that must always hold
 1. Every fragment in the finds list is in exactly one group.
 2. Two fragments are in one group only if physical joins connect them, and then they always are.
    Resemblance never merges groups.
 3. A group with more than one full rim is always flagged, with the notes that formed it.
-4. A retracted join has no effect on the result.
+4. A retracted join has no effect on the result, and a retracted resemblance has none on the pots or
+   the counts.
 5. A group that mixes clays, or holds two fragments that can't share a pot, is always flagged.
 6. No result comes from a note that the old reader and the new one read differently.
+7. Groups count as one pot exactly when they're in one chain that isn't doubtful. They stay separate
+   groups.
+8. Each count has every fragment, its rim and every pot exactly once, so both add up to the total.
 
 ## Other rules
 - Exactly one full rim isn't flagged. A share has at most two decimals, and is never rounded.
@@ -49,8 +38,21 @@
   characters around them, and how an accent is encoded. An unknown clay conflicts with none.
 - A resemblance between two groups is a contradiction if both have some rim and together they have
   more than one, if both have known clays and share none, or if a note says that they can't share a
-  pot (the first such note is cited). Each is judged alone, since resemblance isn't transitive.
+  pot (the first such note is cited). Under Contradictions each is judged alone, even in `pots`.
+- A contradiction undoes no join, since only the registrar can tell which note is at fault.
 - A resemblance inside one vessel isn't listed.
 - Layers are linked if one vessel has fragments from each, even through an unstratified fragment.
   A flagged vessel links its layers too, and is marked there.
 - A vessel is named after its lowest fragment. Vessels are listed in that order.
+- A chain is named after its lowest fragment too. Chains, and the groups in each, go by name.
+- A doubtful chain gives its reasons in this order: rim, clays, and each standing `!` within it, even
+  inside one vessel. Then it cites each standing resemblance between two of its groups. Statements
+  are in the order noted.
+- A fragment and its rim count in the fragment's own layer, or under `no known layer`. They count
+  under their pot's clay, which is `mixed clays` if it has several known ones, and `no known clay`
+  if it has none.
+- A pot counts in the known layer that has most of its fragments, and a tie goes to the layer that a
+  vessel lists first. It counts under `no known layer` only if it has no known layer.
+- A count has a row only where there's a fragment, apart from `total`. Rows go by layer and then by
+  clay, as a vessel lists them: layers that are plain numbers first, by value, and other names by
+  code point. `no known layer` is last, and so are `mixed clays` and then `no known clay`.

@@ -61,6 +61,13 @@ It's a CSV file with the columns `fragment`, `layer`, `clay` and `rim`, as in ex
 `layer` or `clay` blank if it isn't known. In a spreadsheet, keep `fragment` as text, or 1041.10
 will be saved as 1041.1. Write each layer and clay in full, and not as a ditto.
 
+## Three limits to watch for
+- An abbreviation never carries. After bag 1099, `'01` is 1001 and not 1101, and there's no warning
+  if that fragment is listed.
+- Names are compared as they're spelled, so `Grey`, `grey` and `?` are three names.
+- A description may have several lines, so a stray quote can hide a row that has a mistake of its
+  own, such as a mistyped fragment.
+
 ## What's proved
 The proofs start where a line has been read as a note and a row as a find, and end at what `vessels`
 prints. They cover runs that finish, so they don't rule out a crash or running out of memory.
