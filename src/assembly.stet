@@ -112,7 +112,7 @@ pub fn Assembly.of(finds: [Find], entries: [Entry]) -> Assembly {
   }
 }
 
-fn vessels_of(finds: [Find], links: [Link]) -> List<Vessel> {
+pub fn vessels_of(finds: [Find], links: [Link]) -> List<Vessel> {
   proved require all_within(links, finds.size)
   claim result.map(vessel => vessel.members)
     == gather(finds.size, links).map(group => group.members)

@@ -70,7 +70,7 @@ pub fn resemblances(vessels: [Vessel], links: [Link]) -> List<Resemblance> {
 }
 
 // Returns the position of each fragment's vessel.
-fn vessel_positions(vessels: [Vessel]) -> Map<Size, Size> {
+pub fn vessel_positions(vessels: [Vessel]) -> Map<Size, Size> {
   proved require are_disjoint(vessels)
   claim every member, position in result {
     position < vessels.size and vessels[position].members.has(member)
