@@ -1,17 +1,21 @@
 // potsherd vessels FINDS NOTES
+// potsherd pots FINDS NOTES
 // potsherd expand NOTES
 import cli
 import io
 import system
 import ./assembly { Assembly }
+import ./census { Census }
 import ./finds { read_finds }
 import ./notebook { Notebook }
+import ./pot_report { pot_report }
 import ./refusal { Refusal }
 import ./report { report }
 
 // Reads pottery mending notes, and gathers the fragments into vessels.
 type Command =
   | vessels(finds: cli.File, notes: cli.File)  // list vessels, contradictions and linked layers
+  | pots(finds: cli.File, notes: cli.File)     // count the pots by layer and clay
   | expand(notes: cli.File)                    // list what each note says in full
 
 Command is cli.Cli
@@ -24,6 +28,11 @@ fn read_text(file: cli.File) -> Text {
   io.read_text(file.path()) catch e { fail Refusal { cause: :bad_input, messages: ["{e}"] } }
 }
 
+fn read_assembly(finds: cli.File, notes: cli.File) -> Assembly {
+  entries = Notebook.read(read_text(notes)).entries()
+  Assembly.of(read_finds(read_text(finds)), entries)
+}
+
 fn print(text: Str) {
   io.write_stdout(text) catch e {
     fail Refusal { cause: :lost_output, messages: ["the output is incomplete: {e}"] }
@@ -32,7 +41,7 @@ fn print(text: Str) {
 
 spec fn notes_file(command: Command) -> cli.File {
   match command {
-    :vessels(_, notes) | :expand(notes) => notes
+    :vessels(_, notes) | :pots(_, notes) | :expand(notes) => notes
   }
 }
 
@@ -44,7 +53,7 @@ fn run(command: Command) -> u8 {
 
   claim before read_finds(text) {
     any read_text(file) returned contents {
-      contents == text and command is :vessels(finds, _) and file == finds
+      contents == text and command is :vessels(finds, _) | :pots(finds, _) and file == finds
     }
   }
 
@@ -65,10 +74,14 @@ fn run(command: Command) -> u8 {
 
   match command {
     :vessels(finds, notes) => {
-      entries = Notebook.read(read_text(notes)).entries()
-      assembly = Assembly.of(read_finds(read_text(finds)), entries)
+      assembly = read_assembly(finds, notes)
       print(report(assembly))
       if assembly.has_contradictions() { return 1 }
+    }
+    :pots(finds, notes) => {
+      census = Census.of(read_assembly(finds, notes))
+      print(pot_report(census))
+      if census.has_faults() { return 1 }
     }
     :expand(notes) => print(Notebook.read(read_text(notes)).expanded())
   }

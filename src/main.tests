@@ -38,6 +38,24 @@ test "a contradiction gives the whole report, and exit code 1" with scenarios {
   })
 }
 
+test "pots exits with 1 for a doubtful chain or a contradiction, and otherwise 0" with scenarios {
+  (notes, exit_code) =
+    each(("1.1 ~ .2", u8(0)), ("1.1 ~ .2 ~ .3", 1), ("1.1 + .2 + .3", 1), ("retract 1.1 ~ .2", 1))
+  with_notes(notes, () => {
+    result = run_command("pots finds notes")
+    expect result.exit_code == exit_code and result.stderr == ""
+    expect result.stdout.starts_with("Probable pots")
+  })
+}
+
+test "pots refuses its input as vessels does" with scenarios {
+  with_notes(each("1.1 ~ .7", "1.1 ~ .1", "1.1 ~", "# Monday\r1.1 ~ .2"), () => {
+    files = each("finds notes", "notes finds", "notes notes", "x notes", "finds x", "x y")
+    result = run_command("pots {files}")
+    expect result.exit_code == 2 and result == run_command("vessels {files}")
+  })
+}
+
 test "a note about an unlisted fragment is refused" with scenarios {
   with_notes("1.1 + .7\n", () => {
     expect run_command("vessels finds notes")
@@ -98,7 +116,8 @@ test "a file that can't be read is refused" with scenarios {
 
 test "the old reader is given every line as it was written" with scenarios {
   with_notes("# Monday\r\n\n 1.1+.2\t# worn\nretract 1.2 + .1 ", () => {
-    expect run_command(each("expand notes", "vessels finds notes")).exit_code == 0
+    expect run_command(each("expand notes", "vessels finds notes", "pots finds notes")).exit_code
+      == 0
     expect OldNotes.read.calls.map(call => call.args.lines.join("|"))
       == ["# Monday|| 1.1+.2\t# worn|retract 1.2 + .1 "]
   })
@@ -112,11 +131,12 @@ test "nothing is listed if the readers disagree" with scenarios {
     read_note(""),
   ]))
   with_notes("1.1 + .2\n1.1 + .3\n1.1 + .4\n1.1\n", () => {
-    expect run_command(each("expand notes", "vessels finds notes")) == refused(3, [
-      "notes line 1: the new reader reads 1.1 + 1.2, but the old one reads 1.1 ~ 1.2",
-      "notes line 2: the new reader reads 1.1 + 1.3, but the old one refuses it",
-      "notes line 4: the new reader refuses it, but the old one reads nothing",
-    ])
+    expect run_command(each("expand notes", "vessels finds notes", "pots finds notes"))
+      == refused(3, [
+        "notes line 1: the new reader reads 1.1 + 1.2, but the old one reads 1.1 ~ 1.2",
+        "notes line 2: the new reader reads 1.1 + 1.3, but the old one refuses it",
+        "notes line 4: the new reader refuses it, but the old one reads nothing",
+      ])
   })
 }
 
@@ -134,14 +154,14 @@ test "nothing is listed if the old reader fails" with scenarios {
 
 test "a wrong command line gives no report" with scenarios {
   with_notes("", () => {
-    result = run_command(each("vessels finds", "expand", "mend notes"))
+    result = run_command(each("vessels finds", "pots finds", "expand", "mend notes"))
     expect result.exit_code == 2 and result.stdout == "" and result.stderr != ""
   })
 }
 
 test "lost output is reported" with scenarios {
   with_notes("1.1 + .2\n", () => {
-    process = start_command(each("expand notes", "vessels finds notes"))
+    process = start_command(each("expand notes", "vessels finds notes", "pots finds notes"))
     process.close_output()
     expect process.wait_for_exit(1m) == 4
   })

@@ -29,13 +29,13 @@ pub fn report(assembly: Assembly) -> Text {
   ].join("\n")
 }
 
-spec fn printed(title: Str, lines: [Text]) -> [u8] {
+pub spec fn printed(title: Str, lines: [Text]) -> [u8] {
   if lines.size == 0 { return "{title}\n  none\n".bytes }
   "{title}\n".bytes + lines.flat_map(line => "  {printf.replace_control_chars(line)}\n".bytes)
 }
 
 // A clay or a layer can have any name, even one with a line break, so each line is made safe.
-fn section(title: Str, lines: [Text]) -> Text {
+pub fn section(title: Str, lines: [Text]) -> Text {
   claim result.bytes == printed(title, lines)
 
   var text = "{title}\n"
@@ -125,7 +125,7 @@ fn described(assembly: Assembly, resemblance: Resemblance) -> Text {
   "{left} may belong with {right}, by {cited(assembly, resemblance.link)}"
 }
 
-fn contradiction_lines(assembly: Assembly) -> List<Text> {
+pub fn contradiction_lines(assembly: Assembly) -> List<Text> {
   // **Every flag is explained,** and the section is empty only if nothing is wrong.
   spec explained = assembly.vessels
     .filter(vessel => vessel.is_flagged())
@@ -215,7 +215,7 @@ spec fn citation(link: Link, finds: [Find]) -> [u8] {
 }
 
 // This gives the statement and not its whole line, part of which may have been retracted.
-fn cited(assembly: Assembly, link: Link) -> Text {
+pub fn cited(assembly: Assembly, link: Link) -> Text {
   claim result.bytes == citation(link, assembly.finds)
 
   "line {link.line}: {assembly.statement(link)}"
@@ -225,7 +225,7 @@ fn mark(is_flagged: Bool) -> Str {
   if is_flagged { " (flagged)" } else { "" }
 }
 
-fn marked_name(assembly: Assembly, vessel: Vessel) -> Text {
+pub fn marked_name(assembly: Assembly, vessel: Vessel) -> Text {
   "{name(assembly, vessel)}{mark(vessel.is_flagged())}"
 }
 
@@ -235,7 +235,7 @@ fn name(assembly: Assembly, vessel: Vessel) -> Text {
   if vessel.is_unjoined() { "fragment {first}" } else { "vessel {first}" }
 }
 
-fn details(vessel: Vessel) -> Text {
+pub fn details(vessel: Vessel) -> Text {
   "rim {percent(vessel.rim)}; {labeled("clay", vessel.clays)}; {labeled("layer", vessel.layers)}"
 }
 
@@ -247,4 +247,4 @@ fn labeled(label: Str, names: [Text]) -> Text {
   }
 }
 
-fn percent(share: Percent) -> Text { "{share.text().without_trailing_zeros()}%" }
+pub fn percent(share: Percent) -> Text { "{share.text().without_trailing_zeros()}%" }

@@ -1,0 +1,45 @@
+// Words a census for the registrar, in the layout of the report on vessels.
+import ./assembly { Assembly }
+import ./census { Census }
+import ./chains { Chain }
+import ./report { cited, contradiction_lines, details, marked_name, section }
+
+pub fn pot_report(census: Census) -> Text {
+  [
+    section("Probable pots", probable_lines(census)),
+    section("Doubtful chains", doubtful_lines(census)),
+    section("Contradictions", contradiction_lines(census.assembly)),
+  ].join("\n")
+}
+
+fn probable_lines(census: Census) -> List<Text> {
+  census.chains
+    .filter(chain => not chain.is_doubtful())
+    .flat_map(chain => chain_lines(census.assembly, "pot", chain))
+}
+
+fn doubtful_lines(census: Census) -> List<Text> {
+  census.chains
+    .filter(chain => chain.is_doubtful())
+    .flat_map(
+      chain => chain_lines(census.assembly, "chain", chain) + doubt_lines(census.assembly, chain)
+    )
+}
+
+fn chain_lines(assembly: Assembly, noun: Str, chain: Chain) -> List<Text> {
+  first = assembly.finds[chain.whole.members[0]].fragment
+  names = chain.groups.map(group => marked_name(assembly, group))
+  ["{noun} {first}: {details(chain.whole)}", "  {names.join(", ")}"]
+}
+
+fn doubt_lines(assembly: Assembly, chain: Chain) -> List<Text> {
+  var lines = List<Text>()
+  if chain.whole.has_excess_rim() { lines.push("  has more than one full rim") }
+  if chain.whole.mixes_clays() { lines.push("  mixes clays") }
+  for link in chain.whole.exclusions {
+    lines.push("  has fragments that can't share a pot, by {cited(assembly, link)}")
+  }
+
+  lines.push("  was formed by")
+  lines + chain.resemblances.map(link => "    {cited(assembly, link)}")
+}
