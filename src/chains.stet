@@ -33,3 +33,10 @@ pub fn chains_in(assembly: Assembly) -> List<Chain> {
 fn as_if_joined(link: Link) -> Link {
   if link.relation == :resembles { Link { ..link, relation: :joins } } else { link }
 }
+
+// Returns each probable pot taken whole, and then each group that's outside them.
+pub fn pots_among(vessels: [Vessel], chains: [Chain]) -> List<Vessel> {
+  probable = chains.filter(chain => not chain.is_doubtful()).map(chain => chain.whole)
+  pot_of = vessel_positions(probable)
+  probable + vessels.filter(vessel => not pot_of.has(vessel.members[0]))
+}

@@ -2,13 +2,16 @@
 import ./assembly { Assembly }
 import ./census { Census }
 import ./chains { Chain }
-import ./report { cited, contradiction_lines, details, marked_name, section }
+import ./counts { Clay, Counts, Tally }
+import ./report { cited, contradiction_lines, details, marked_name, percent, section }
 
 pub fn pot_report(census: Census) -> Text {
   [
     section("Probable pots", probable_lines(census)),
     section("Doubtful chains", doubtful_lines(census)),
     section("Contradictions", contradiction_lines(census.assembly)),
+    section("Count by layer", by_layer_lines(census.counts)),
+    section("Count by clay", by_clay_lines(census.counts)),
   ].join("\n")
 }
 
@@ -42,4 +45,32 @@ fn doubt_lines(assembly: Assembly, chain: Chain) -> List<Text> {
 
   lines.push("  was formed by")
   lines + chain.resemblances.map(link => "    {cited(assembly, link)}")
+}
+
+fn by_layer_lines(counts: Counts) -> List<Text> {
+  counts.by_layer.map(row => {
+    "{layer_label(row.heading.layer)}, {clay_label(row.heading.clay)}: {figures(row.tally)}"
+  })
+}
+
+fn by_clay_lines(counts: Counts) -> List<Text> {
+  var lines = counts.by_clay.map(row => "{clay_label(row.clay)}: {figures(row.tally)}")
+  lines.push("total: {figures(counts.total)}")
+  lines
+}
+
+fn layer_label(layer: Text?) -> Text {
+  if layer is some(name) { "layer {name}" } else { "no known layer" }
+}
+
+fn clay_label(clay: Clay) -> Text {
+  match clay {
+    :known(name) => "clay {name}"
+    :mixed => "mixed clays"
+    :unknown => "no known clay"
+  }
+}
+
+fn figures(tally: Tally) -> Text {
+  "fragments {tally.fragments}; rim {percent(tally.rim)}; pots {tally.pots}"
 }

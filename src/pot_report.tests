@@ -46,3 +46,53 @@ test "a flagged vessel that resembles nothing is a contradiction, and not a chai
   expect lines_under(each("Probable", "Doubtful"), finds, notes) == ["none"]
   expect lines_under("Contradictions", finds, notes)[0] == "vessel 1.1"
 }
+
+test "a sherd takes its pot's clay, and stays in its own layer" {
+  (finds, notes) = (["1.1,9,grey,20", "1.2,10,,5", "1.3,10,,", "1.4,,,1"], ["1.1 ~ .2 + .3 ~ .4"])
+  expect lines_under("Count by layer", finds, notes) == [
+    "layer 9, clay grey: fragments 1; rim 20%; pots 0",
+    "layer 10, clay grey: fragments 2; rim 5%; pots 1",
+    "no known layer, clay grey: fragments 1; rim 1%; pots 0",
+  ]
+
+  expect lines_under("Count by clay", finds, notes)
+    == ["clay grey: fragments 4; rim 26%; pots 1", "total: fragments 4; rim 26%; pots 1"]
+}
+
+test "each group of a doubtful chain is a pot, with its own clay" {
+  expect lines_under("Count by clay", ["1.1,,red,", "1.2,,,", "1.3,,grey,"], ["1.1 ~ .2 ~ .3"]) == [
+    "clay grey: fragments 1; rim 0%; pots 1",
+    "clay red: fragments 1; rim 0%; pots 1",
+    "no known clay: fragments 1; rim 0%; pots 1",
+    "total: fragments 3; rim 0%; pots 3",
+  ]
+}
+
+test "a tie goes to the layer that a vessel lists first, and never to an unknown one" {
+  (first, second) = each(("9", "10"), ("10", "+1"), ("0101", "101"), ("Pit", "ditch"))
+  finds = ["1.1,,,", "1.2,,,", "1.3,{second},,", "1.4,{first},,"]
+  expect lines_under("Count by layer", finds, ["1.1 ~ .2 ~ .3 ~ .4"]) == [
+    "layer {first}, no known clay: fragments 1; rim 0%; pots 1",
+    "layer {second}, no known clay: fragments 1; rim 0%; pots 0",
+    "no known layer, no known clay: fragments 2; rim 0%; pots 0",
+  ]
+}
+
+test "no name can pass for a mixed or unknown row, or forge one" {
+  finds = [
+    "1.1,,,",
+    "2.1,,a,",
+    "2.2,,b,",
+    "3.1,,no known clay,",
+    "4.1,no known layer,mixed clays,",
+    "5.1,,\"z\ntotal\",",
+  ]
+
+  expect lines_under("Count by layer", finds, ["2.1 + .2"]) == [
+    "layer no known layer, clay mixed clays: fragments 1; rim 0%; pots 1",
+    "no known layer, clay no known clay: fragments 1; rim 0%; pots 1",
+    "no known layer, clay z\u{fffd}total: fragments 1; rim 0%; pots 1",
+    "no known layer, mixed clays: fragments 2; rim 0%; pots 1",
+    "no known layer, no known clay: fragments 1; rim 0%; pots 1",
+  ]
+}
