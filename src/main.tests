@@ -2,7 +2,7 @@
 import glue
 import server/scenarios { CommandResult, run_command, start_command }
 import ./characters { line_breaks }
-import ./model { Dig, Line }
+import ./model { Dig, Line, Sign }
 import ./old_notes { OldNotes }
 import ./shorthand { read_note }
 
@@ -167,15 +167,19 @@ test "lost output is reported" with scenarios {
   })
 }
 
+fn reported(report: (Text, Bool)) -> CommandResult {
+  (stdout, has_faults) = report
+  CommandResult { exit_code: if has_faults { 1 } else { 0 }, stdout }
+}
+
 fn expect_model_report(dig: Dig) {
-  (stdout, has_contradictions) = dig.report()
   scenarios.run(
     main,
     autostart: false,
     files: [("finds", dig.finds()), ("notes", dig.notes())],
     () => {
-      expect run_command("vessels finds notes")
-        == CommandResult { exit_code: if has_contradictions { 1 } else { 0 }, stdout }
+      expect run_command("vessels finds notes") == reported(dig.report())
+      expect run_command("pots finds notes") == reported(dig.pot_report())
     },
   )
 }
@@ -188,6 +192,17 @@ test "so does the report on a busier dig" (seed: Int) with scenarios {
 
 test "so does the report on hundreds of fragments" with scenarios {
   expect_model_report(Dig.random(each(1, 2), 400))
+}
+
+test "so does the report on a dig with many probable pots" (seed: Int) with scenarios {
+  expect_model_report(Dig.season(seed, 20))
+}
+
+test "so does the report on a whole season" with scenarios {
+  dig = Dig.season(each(1, 2), 400)
+  (text, _) = dig.pot_report()
+  expect text.count("\n  pot ") >= 10 and text.count("\n  chain ") >= 10
+  expect_model_report(dig)
 }
 
 fn report_on(dig: Dig, notes: Str) -> Text {
@@ -204,6 +219,23 @@ test "a retracted join leaves no trace in the report" (dig: Dig, start: u16, ste
 
   expect report_on(dig, "{join.statement()}\n{others}retract {join.statement()}")
     == report_on(dig, "\n{others}")
+}
+
+fn pot_report_on(dig: Dig, notes: Str) -> Text {
+  pot_report(Census.of(Assembly.of(read_finds(dig.finds()), Notebook.read(notes).entries())))
+}
+
+test "a retracted statement leaves no trace among the pots" (seed: Int, start: u16, sign: Sign) {
+  dig = Dig.season(seed, 12)
+  line = Line { is_retraction: false, start, steps: [(sign, 0)], has_comment: false }
+  slip = dig.said_in(line, 1)[0]
+  others = Dig {
+    ..dig,
+    lines: dig.lines.filter(other => not dig.said_in(other, 1).any(said => said.is_like(slip))),
+  }.notes()
+
+  expect pot_report_on(dig, "{slip.statement()}\n{others}retract {slip.statement()}")
+    == pot_report_on(dig, "\n{others}")
 }
 
 // Each text is given without its last line break.

@@ -1,4 +1,4 @@
-// A slow, plain version of the whole report. It calls none of the program's code.
+// A slow, plain version of both reports. It calls none of the program's code.
 import random
 
 pub type Tens = Int where 0 <= it <= 10
@@ -63,6 +63,31 @@ pub fn Dig.random(seed: Int, size: Size) -> Dig {
 
     start = u16(rng.below(size))
     lines.push(Line { is_retraction: rng.chance(0.02), start, steps, has_comment: rng.chance(0.2) })
+  }
+
+  Dig { sherds, lines }
+}
+
+// Here notes are about neighbours, which mostly share a clay, so many chains are probable pots.
+pub fn Dig.season(seed: Int, size: Size) -> Dig {
+  var rng = random.new(seed), sherds = List<Sherd>(), lines = List<Line>()
+  for at in 0..size {
+    sherds.push(Sherd {
+      layer: Layer.all.get(rng.below(5)),
+      clay: if rng.chance(0.5) { Clay.all[at / 8 % 3] } else { none },
+      rim: :near(rng.between(0, 4), rng.between(-1, 1)),
+    })
+  }
+
+  for _ in 0..size {
+    if rng.chance(0.15) and rng.choice(lines) is some(earlier) {
+      lines.push(Line { ..earlier, is_retraction: not earlier.is_retraction })
+      continue
+    }
+
+    sign: Sign = if rng.chance(0.1) { :apart } else if rng.chance(0.4) { :joins } else { :like }
+    (start, step) = (u16(rng.below(size)), u16(rng.below(2)))
+    lines.push(Line { is_retraction: false, start, steps: [(sign, step)], has_comment: false })
   }
 
   Dig { sherds, lines }
@@ -159,11 +184,11 @@ fn Dig.replay(self) -> (List<Said>, List<Said>) {
   (standing, strays)
 }
 
-// Returns the whole group of each fragment.
-fn Dig.groups(self, standing: [Said]) -> List<List<Int>> {
+// Returns, for each fragment, all the fragments that these signs connect it to.
+fn Dig.connected(self, standing: [Said], signs: [Sign]) -> List<List<Int>> {
   var groups: List<List<Int>> = List.filled_by(@sherds.size, fragment => [fragment])
   for said in standing {
-    if said.sign != :joins or groups[said.left].has(said.right) { continue }
+    if not signs.has(said.sign) or groups[said.left].has(said.right) { continue }
     merged = (groups[said.left] + groups[said.right]).sorted()
     for fragment in merged { groups[fragment] = merged }
   }
@@ -243,6 +268,10 @@ fn listed(noun: Str, names: [Text]) -> Text {
   "{noun}{if names.size > 1 { "s" } else { "" }} {names.join(", ")}"
 }
 
+fn Dig.details(self, group: [Int]) -> Text {
+  "rim {decimal(@rim(group))}%; {listed("clay", @clays(group))}; {listed_layers(@layers(group))}"
+}
+
 fn or_none(text: Str) -> Str {
   if text.is_empty() { "  none\n" } else { text }
 }
@@ -250,14 +279,14 @@ fn or_none(text: Str) -> Str {
 // Returns the report, and whether it has a contradiction.
 pub fn Dig.report(self) -> (Text, Bool) {
   (standing, strays) = @replay()
-  groups = @groups(standing)
+  groups = @connected(standing, [:joins])
   var vessels = "", unjoined = "", resemblances = "", contradictions = "", layers = ""
   var spans = Map<List<Int>, List<Text>>()
   for at, group in groups {
     if group[0] != at { continue }
     faults = @faults(standing, group)
     title = "{name(group)}{mark(faults)}"
-    line = "  {title}: rim {decimal(@rim(group))}%; {listed("clay", @clays(group))}; {listed_layers(@layers(group))}\n"
+    line = "  {title}: {@details(group)}\n"
     if group.size == 1 {
       unjoined.add(line)
     } else {
@@ -300,4 +329,98 @@ pub fn Dig.report(self) -> (Text, Bool) {
   ].join("\n")
 
   (text, not contradictions.is_empty())
+}
+
+fn Dig.doubts(self, standing: [Said], chain: [Int]) -> List<Text> {
+  var doubts = List<Text>()
+  if @rim(chain) > 100_00 { doubts.push("has more than one full rim") }
+  if @clays(chain).size >= 2 { doubts.push("mixes clays") }
+  doubts + cited(standing, :apart, chain, chain)
+    .map(note => "has fragments that can't share a pot, by {note}")
+}
+
+fn Dig.counted_clay(self, pot: [Int]) -> Text {
+  clays = @clays(pot)
+  if clays.size > 1 { return "mixed clays" }
+  if clays.size == 1 { "clay {clays[0]}" } else { "no known clay" }
+}
+
+fn Dig.counted_layer(self, pot: [Int]) -> Layer? {
+  var best: Layer? = none, most = 0
+  for layer in Layer.all {
+    count = pot.count(at => @sherds[at].layer == layer)
+    if count > most {
+      best = layer
+      most = count
+    }
+  }
+
+  best
+}
+
+fn Dig.figures(self, fragments: [Int], pots: Int) -> Text {
+  "fragments {fragments.size}; rim {decimal(@rim(fragments))}%; pots {pots}"
+}
+
+// Returns the two sections of counts, by trying every layer with every clay.
+fn Dig.counts(self, pots: [List<Int>]) -> Text {
+  var clays = Clay.all.map(clay => "clay {clay.text}"), by_layer = "", by_clay = ""
+  clays.append(["mixed clays", "no known clay"])
+  for position in 0..=Layer.all.size {
+    layer = Layer.all.get(position)
+    title: Text = if layer is some(known) { "layer {known.text}" } else { "no known layer" }
+    for clay in clays {
+      alike = pots.filter(pot => @counted_clay(pot) == clay)
+      fragments = alike.flat_map(pot => pot.filter(at => @sherds[at].layer == layer))
+      count = alike.count(pot => @counted_layer(pot) == layer)
+      if fragments.size > 0 {
+        by_layer.add("  {title}, {clay}: {@figures(fragments, count)}\n")
+      }
+    }
+  }
+
+  for clay in clays {
+    alike = pots.filter(pot => @counted_clay(pot) == clay)
+    if alike.size > 0 {
+      by_clay.add("  {clay}: {@figures(alike.flat_map(pot => pot), alike.size)}\n")
+    }
+  }
+
+  total = @figures(List.filled_by(@sherds.size, at => at), pots.size)
+  "Count by layer\n{or_none(by_layer)}\nCount by clay\n{by_clay}  total: {total}\n"
+}
+
+// Returns the report on pots, and whether it has a doubtful chain or a contradiction.
+pub fn Dig.pot_report(self) -> (Text, Bool) {
+  (standing, _) = @replay()
+  groups = @connected(standing, [:joins])
+  var probable = "", doubtful = "", pots = List<List<Int>>()
+  for at, chain in @connected(standing, [:joins, :like]) {
+    if chain[0] != at { continue }
+    parts = chain.filter(first => groups[first][0] == first).map(first => groups[first])
+    doubts = @doubts(standing, chain)
+    if doubts.is_empty() { pots.push(chain) } else { pots.append(parts) }
+    if parts.size < 2 { continue }
+
+    names = parts.map(part => "{name(part)}{mark(@faults(standing, part))}")
+    lines = "{label(at)}: {@details(chain)}\n    {names.join(", ")}\n"
+    if doubts.is_empty() {
+      probable.add("  pot {lines}")
+      continue
+    }
+
+    doubtful.add("  chain {lines}    {doubts.join("\n    ")}\n    was formed by\n")
+    between_groups = standing.filter(said => not groups[said.left].has(said.right))
+    for note in cited(between_groups, :like, chain, chain) { doubtful.add("      {note}\n") }
+  }
+
+  (on_vessels, has_contradictions) = @report()
+  text = [
+    "Probable pots\n{or_none(probable)}",
+    "Doubtful chains\n{or_none(doubtful)}",
+    "{on_vessels.split_text("\n\n").list()[3]}\n",
+    @counts(pots),
+  ].join("\n")
+
+  (text, has_contradictions or not doubtful.is_empty())
 }
