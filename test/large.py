@@ -25,9 +25,19 @@ def groups_in(report):
     return joined + [[fragment] for fragment in re.findall(r"^  fragment (.*?):", unjoined, re.M)]
 
 
-with open("finds", "w") as file:
-    file.write("fragment,layer,clay,rim\n")
-    file.writelines(f"{fragment},{at % 1000},grey,10\n" for at, fragment in enumerate(FRAGMENTS))
+def list_finds(cells_at):
+    with open("finds", "w") as file:
+        file.write("fragment,layer,clay,rim\n")
+        file.writelines(f"{fragment},{cells_at(at)}\n" for at, fragment in enumerate(FRAGMENTS))
+
+
+def pot_sections(notes, exit_code):
+    """Returns the lines of each section that `pots` prints, without their indentation."""
+    sections = run("pots finds notes", notes, exit_code).split("\n\n")
+    return [[line.strip() for line in section.splitlines()[1:]] for section in sections]
+
+
+list_finds(lambda at: f"{at % 1000},grey,10")
 
 # Each bag holds exactly one pot, and resembles the next bag's.
 pots = [f"{bag}.0+.1+.2+.3+.4+.5+.6+.7+.8+.9" for bag in range(1000, 1000 + COUNT // 10)]
@@ -54,3 +64,28 @@ retraction = "retract " + " + ".join(FRAGMENTS)
 report = run("vessels finds notes", chain + [retraction], 0)
 assert report == run("vessels finds notes", [], 0)
 assert groups_in(report) == [[fragment] for fragment in FRAGMENTS]
+
+# One chain of resemblances is one pot. Each fragment has a layer of its own, and one has a clay.
+likenesses = [note.replace("+", "~") for note in chain]
+names = ", ".join(f"fragment {fragment}" for fragment in FRAGMENTS)
+layers = ", ".join(str(at) for at in range(COUNT))
+list_finds(lambda at: f"{at},{'grey' if at == COUNT - 1 else ''},")
+assert pot_sections(likenesses, 0) == [
+    [f"pot 1000.0: rim 0%; clay grey; layers {layers}", names],
+    ["none"],
+    ["none"],
+    [f"layer {at}, clay grey: fragments 1; rim 0%; pots {int(at == 0)}" for at in range(COUNT)],
+    [f"{title}: fragments {COUNT}; rim 0%; pots 1" for title in ["clay grey", "total"]],
+]
+
+# With a tenth of a rim each the chain is doubtful, and each fragment is a pot.
+list_finds(lambda at: f"{at},grey,10")
+assert pot_sections(likenesses, 1) == [
+    ["none"],
+    [f"chain 1000.0: rim {COUNT * 10}%; clay grey; layers {layers}", names]
+    + ["has more than one full rim", "was formed by"]
+    + [citation.replace("+", "~") for citation in citations],
+    ["none"],
+    [f"layer {at}, clay grey: fragments 1; rim 10%; pots 1" for at in range(COUNT)],
+    [f"{title}: fragments {COUNT}; rim {COUNT * 10}%; pots {COUNT}" for title in ["clay grey", "total"]],
+]
