@@ -18,6 +18,7 @@ pub type Assembly {
 }
   // **One position each.** So what's proved of a position in `finds` is true of its fragment.
   claim are_in_order(@finds)
+  claim all_within(@links, @finds.size)
 
   // **One vessel each.** The vessels are groups, as `gather` describes them.
   claim every position in 0..@finds.size {
@@ -43,7 +44,7 @@ pub type Assembly {
   claim every resemblance in @resemblances { is_judged(resemblance, @vessels, @links) }
   claim are_all_listed(@resemblances, @vessels, @links)
 
-spec fn cannot_be_one_pot(members: [Size], finds: [Find], links: [Link]) -> Bool {
+pub spec fn cannot_be_one_pot(members: [Size], finds: [Find], links: [Link]) -> Bool {
   is_over_one_rim(members, finds) or has_two_clays(members, finds) or has_exclusion(members, links)
 }
 

@@ -1,8 +1,8 @@
 // Works out how many pots an assembly has.
-import ./assembly { Assembly }
-import ./chains { Chain, chains_in, pots_among }
+import ./assembly { Assembly, cannot_be_one_pot }
+import ./chains { Chain, are_chains_in, chains_in, is_pot, pots_in }
 import ./counts { Counts }
-import ./vessel { Vessel }
+import ./vessel { Vessel, are_disjoint }
 
 pub type Census {
   pub readonly assembly: Assembly,
@@ -10,14 +10,31 @@ pub type Census {
   pub readonly pots: List<Vessel>,
   pub readonly counts: Counts,
 }
+  // **Chains are judged whole.** Every resemblance between groups is in one of them.
+  claim are_chains_in(@chains, @assembly)
+
+  // **One pot each.** A pot is a chain that isn't doubtful, or a group outside all of those.
+  claim every pot: Vessel { @pots.has(pot) == is_pot(pot, @assembly.vessels, @chains) }
+  claim every position in 0..@assembly.finds.size {
+    any pot in @pots { pot.members.has(position) }
+  }
+  claim are_disjoint(@pots)
 
 pub fn Census.of(take assembly: Assembly) -> Census {
+  // **The groups stay separate.**
+  claim result.assembly == old assembly
+
   chains = chains_in(assembly)
-  pots = pots_among(assembly.vessels, chains)
+  pots = pots_in(assembly, chains)
   counts = Counts.of(pots, assembly.finds)
   Census { assembly, chains, pots, counts }
 }
 
 pub fn Census.has_faults(self) -> Bool {
+  claim result
+    == (@assembly.has_contradictions() or any chain in @chains {
+      cannot_be_one_pot(chain.whole.members, @assembly.finds, @assembly.links)
+    })
+
   @chains.any(chain => chain.is_doubtful()) or @assembly.has_contradictions()
 }

@@ -1,8 +1,8 @@
 // A chain is all the groups that resemblances connect. They stay separate groups in the assembly.
-import ./assembly { Assembly, vessels_of }
-import ./groups { Link }
-import ./resemblance { vessel_positions }
-import ./vessel { Vessel }
+import ./assembly { Assembly, cannot_be_one_pot, vessels_of }
+import ./groups { Link, is_joined_up, is_tidy, keeps_joins_whole, parts_no_join }
+import ./resemblance { Resemblance, vessel_positions }
+import ./vessel { Vessel, are_disjoint }
 
 pub data Chain {
   whole: Vessel,  // This is the vessel that it would be if its resemblances were joins.
@@ -13,30 +13,239 @@ pub data Chain {
 // A chain that isn't doubtful is a probable pot.
 pub fn Chain.is_doubtful(self) -> Bool { @whole.is_flagged() }
 
+// Whether these fragments could be carried off on a tray without parting a join or a resemblance.
+spec fn parts_nothing(tray: SpecSet<Size>, links: [Link]) -> Bool {
+  every link in links {
+    link.relation == :excludes or tray.has(link.left) == tray.has(link.right)
+  }
+}
+
+// Whether joins and resemblances connect these fragments to each other, and to no others.
+spec fn hangs_together(members: [Size], links: [Link]) -> Bool {
+  (every link in links {
+    link.relation == :excludes or members.has(link.left) == members.has(link.right)
+  })
+    and every tray: SpecSet<Size> {
+      if parts_nothing(tray, links) {
+        every fragment in members { tray.has(fragment) == tray.has(members[0]) }
+      }
+    }
+}
+
+// Whether `whole` is all that's connected to one fragment, and is flagged just if it should be.
+spec fn is_taken_whole(whole: Vessel, assembly: Assembly) -> Bool {
+  is_tidy(whole.members, assembly.finds.size)
+    and hangs_together(whole.members, assembly.links)
+    and whole.sums_up(assembly.finds)
+    and whole.is_flagged() == cannot_be_one_pot(whole.members, assembly.finds, assembly.links)
+    and every vessel in assembly.vessels {
+      every member in vessel.members {
+        whole.members.has(member) == whole.members.has(vessel.members[0])
+      }
+    }
+}
+
+spec fn is_chain_in(chain: Chain, assembly: Assembly) -> Bool {
+  is_taken_whole(chain.whole, assembly)
+    and chain.groups.size >= 2
+    and chain.groups
+      == assembly.vessels.filter(vessel => chain.whole.members.has(vessel.members[0]))
+    and chain.resemblances == assembly.resemblances
+      .map(each => each.link)
+      .filter(link => chain.whole.members.has(link.left))
+}
+
+// Whether these are all the assembly's chains, once each.
+pub spec fn are_chains_in(chains: [Chain], assembly: Assembly) -> Bool {
+  (every chain in chains { is_chain_in(chain, assembly) })
+    and are_disjoint(chains.map(chain => chain.whole))
+    and every resemblance in assembly.resemblances {
+      any chain in chains { chain.whole.members.has(resemblance.link.left) }
+    }
+}
+
 // Returns the chains in order of their first fragments.
 pub fn chains_in(assembly: Assembly) -> List<Chain> {
-  wholes = vessels_of(assembly.finds, assembly.links.map(link => as_if_joined(link)))
+  claim are_chains_in(result, assembly)
+
+  wholes = wholes_in(assembly)
   whole_of = vessel_positions(wholes)
   groups = assembly.vessels.group_by(vessel => whole_of[vessel.members[0]])
-  between_groups =
-    assembly.resemblances.map(each => each.link).group_by(link => whole_of[link.left])
+  links = assembly.resemblances.map(each => each.link)
+  between_groups = links.group_by(link => whole_of[link.left])
 
   var chains = List<Chain>()
   for position, whole in wholes {
+    invariant every chain in chains { is_chain_in(chain, assembly) }
+    invariant every chain in chains { wholes[..position].has(chain.whole) }
+    invariant are_disjoint(chains.map(chain => chain.whole))
+    invariant every done in 0..position {
+      if between_groups.has(done) {
+        any chain in chains { chain.whole == wholes[done] }
+      }
+    }
+
     resemblances = between_groups.get(position) else continue
+    prove resemblances == links.filter(link => whole.members.has(link.left)) by {
+      filter_same(
+        links,
+        link => whole_of[link.left] == position,
+        link => whole.members.has(link.left),
+      )
+    }
+
+    prove groups[position]
+        == assembly.vessels.filter(vessel => whole.members.has(vessel.members[0])) by {
+      filter_same(
+        assembly.vessels,
+        vessel => whole_of[vessel.members[0]] == position,
+        vessel => whole.members.has(vessel.members[0]),
+      )
+    }
+
+    prove any each in assembly.resemblances { whole.members.has(each.link.left) }
+    prove groups[position].size >= 2 by {
+      if assembly.resemblances.first_where(each => whole.members.has(each.link.left))
+          is some(each) {
+        has_two_groups(whole, each, assembly)
+      }
+    }
+
+    prove every chain in chains {
+      every member in chain.whole.members { not whole.members.has(member) }
+    }
+
     chains.push(Chain { whole, groups: groups[position], resemblances })
   }
 
+  prove every resemblance in assembly.resemblances {
+    any chain in chains { chain.whole.members.has(resemblance.link.left) }
+  } by {
+    prove links.has(resemblance.link)
+    prove between_groups.has(whole_of[resemblance.link.left])
+    prove wholes[whole_of[resemblance.link.left]].members.has(resemblance.link.left)
+  }
+
   chains
+}
+
+proof fn has_two_groups(whole: Vessel, resemblance: Resemblance, assembly: Assembly) {
+  require is_taken_whole(whole, assembly), assembly.resemblances.has(resemblance)
+  require whole.members.has(resemblance.link.left)
+  claim assembly.vessels.filter(vessel => whole.members.has(vessel.members[0])).size >= 2
+
+  (a, b) = (assembly.vessels[resemblance.left], assembly.vessels[resemblance.right])
+  prove whole.members.has(a.members[0]) and whole.members.has(b.members[0])
+  prove a != b
+  inside = assembly.vessels.filter(vessel => whole.members.has(vessel.members[0]))
+  prove inside.has(a) and inside.has(b)
+}
+
+// Returns each chain taken whole, and each group that's in no chain.
+fn wholes_in(assembly: Assembly) -> List<Vessel> {
+  claim are_disjoint(result)
+  claim every position in 0..assembly.finds.size {
+    any whole in result { whole.members.has(position) }
+  }
+
+  claim every whole in result { is_taken_whole(whole, assembly) }
+
+  links = assembly.links.map(link => as_if_joined(link))
+  wholes = vessels_of(assembly.finds, links)
+  prove every whole in wholes { is_taken_whole(whole, assembly) } by {
+    takes_it_whole(whole, assembly, links)
+  }
+
+  wholes
+}
+
+proof fn takes_it_whole(whole: Vessel, assembly: Assembly, links: [Link]) {
+  require links == assembly.links.map(link => as_if_joined(link))
+  require is_tidy(whole.members, assembly.finds.size), whole.sums_up(assembly.finds)
+  require keeps_joins_whole(whole.members, links), is_joined_up(whole.members, links)
+  require whole.is_flagged() == cannot_be_one_pot(whole.members, assembly.finds, links)
+  claim is_taken_whole(whole, assembly)
+
+  prove every tray: SpecSet<Size> {
+    if parts_nothing(tray, assembly.links) { parts_no_join(tray, links) }
+  }
+
+  prove hangs_together(whole.members, assembly.links)
+  prove parts_no_join(SpecSet.of(whole.members), assembly.links)
 }
 
 fn as_if_joined(link: Link) -> Link {
   if link.relation == :resembles { Link { ..link, relation: :joins } } else { link }
 }
 
+pub spec fn is_pot(pot: Vessel, vessels: [Vessel], chains: [Chain]) -> Bool {
+  (any chain in chains { not chain.is_doubtful() and chain.whole == pot })
+    or (vessels.has(pot)
+      and every chain in chains { chain.is_doubtful() or not chain.groups.has(pot) })
+}
+
 // Returns each probable pot taken whole, and then each group that's outside them.
-pub fn pots_among(vessels: [Vessel], chains: [Chain]) -> List<Vessel> {
+pub fn pots_in(assembly: Assembly, chains: [Chain]) -> List<Vessel> {
+  proved require are_chains_in(chains, assembly)
+  claim are_disjoint(result)
+  claim every position in 0..assembly.finds.size {
+    any pot in result { pot.members.has(position) }
+  }
+
+  claim every pot in result {
+    is_tidy(pot.members, assembly.finds.size) and pot.sums_up(assembly.finds)
+  }
+
+  claim every pot: Vessel { result.has(pot) == is_pot(pot, assembly.vessels, chains) }
+
   probable = chains.filter(chain => not chain.is_doubtful()).map(chain => chain.whole)
   pot_of = vessel_positions(probable)
-  probable + vessels.filter(vessel => not pot_of.has(vessel.members[0]))
+  others = assembly.vessels.filter(vessel => not pot_of.has(vessel.members[0]))
+  prove every chain in chains { chain.is_doubtful() or probable.has(chain.whole) }
+  prove every pot in probable {
+    any chain in chains { not chain.is_doubtful() and chain.whole == pot }
+  }
+
+  prove every pot in probable { is_taken_whole(pot, assembly) }
+  prove every vessel in assembly.vessels {
+    others.has(vessel) == every pot in probable { not pot.members.has(vessel.members[0]) }
+  }
+
+  prove every chain in chains {
+    every vessel in assembly.vessels {
+      chain.groups.has(vessel) == chain.whole.members.has(vessel.members[0])
+    }
+  }
+
+  prove every vessel in assembly.vessels {
+    others.has(vessel)
+      == every chain in chains { chain.is_doubtful() or not chain.groups.has(vessel) }
+  }
+
+  prove are_disjoint(others)
+  prove every pot in probable {
+    every other in others {
+      every member in other.members { not pot.members.has(member) }
+    }
+  }
+
+  prove are_disjoint(probable + others) by { stay_disjoint(probable, others) }
+  prove every vessel in assembly.vessels {
+    others.has(vessel) or any pot in probable {
+      every member in vessel.members { pot.members.has(member) }
+    }
+  }
+
+  probable + others
+}
+
+proof fn stay_disjoint(some_pots: [Vessel], others: [Vessel]) {
+  require are_disjoint(some_pots), are_disjoint(others)
+  require every pot in some_pots {
+    every other in others {
+      every member in other.members { not pot.members.has(member) }
+    }
+  }
+
+  claim are_disjoint(some_pots + others)
 }

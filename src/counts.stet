@@ -1,7 +1,7 @@
 // Counts fragments, rim and pots by layer and clay. Here a pot is all its fragments, as one Vessel.
 import ./finds { Find, Percent }
 import ./resemblance { vessel_positions }
-import ./vessel { Vessel, layer_order }
+import ./vessel { Vessel, are_disjoint, layer_order }
 
 // It's a variant so that no name in the finds list can pass for `mixed` or `unknown`.
 pub type Clay = known(Text) | mixed | unknown
@@ -13,12 +13,16 @@ pub data ClayRow { clay: Clay, tally: Tally }
 pub data Counts { by_layer: List<LayerRow>, by_clay: List<ClayRow>, total: Tally }
 
 pub fn Counts.of(pots: [Vessel], finds: [Find]) -> Counts {
+  proved require are_disjoint(pots)
+
   items = fragment_items(pots, finds) + pot_items(pots, finds)
   Counts { by_layer: by_layer(items), by_clay: by_clay(items), total: added_up(items) }
 }
 
 // Returns a row of its own for each fragment.
 fn fragment_items(pots: [Vessel], finds: [Find]) -> List<LayerRow> {
+  proved require are_disjoint(pots)
+
   pot_of = vessel_positions(pots)
   List.filled_by(finds.size, at => LayerRow {
     heading: Heading { layer: finds[at].layer, clay: clay_of(pots[pot_of[at]]) },

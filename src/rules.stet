@@ -1,6 +1,8 @@
 // The rules in SPEC.md, for fragments as the registrar names them. Other modules work with
 // positions in the finds list, and these lemmas carry their claims back to names and notes.
-import ./assembly { Assembly }
+import ./assembly { Assembly, cannot_be_one_pot }
+import ./census { Census }
+import ./chains { is_pot }
 import ./finds { Find, are_in_order }
 import ./groups { is_listed, parts_no_join, stands_for }
 import ./note { Fragment, Statement }
@@ -90,8 +92,8 @@ pub proof fn cites_its_joins(assembly: Assembly, entries: [Entry], vessel: Vesse
   }
 }
 
-// **A retracted join has no effect.** Erase a statement that no longer stands from every note, with
-// its retractions, and the rest give the same vessels and resemblances.
+// **What's retracted has no effect.** Erase a statement that no longer stands from every note, with
+// its retractions, and the rest give the same vessels, resemblances, chains, pots and counts.
 pub proof fn erasing_changes_nothing(
   finds: [Find],
   entries: [Entry],
@@ -111,5 +113,50 @@ pub proof fn erasing_changes_nothing(
       and one.resemblances == other.resemblances
   }
 
+  claim if Assembly.of(finds, entries) returns one and Assembly.of(finds, erased) returns other {
+    if Census.of(one) returns a and Census.of(other) returns b {
+      a.chains == b.chains and a.pots == b.pots and a.counts == b.counts
+    }
+  }
+
   erasing_leaves_standing(entries, erased, statement)
+}
+
+spec fn is_within(group: Vessel, pot: Vessel) -> Bool {
+  every member in group.members { pot.members.has(member) }
+}
+
+// **One pot for each sound chain.** Two groups count as one pot exactly when they're in one chain
+// that isn't doubtful.
+pub proof fn count_as_one(census: Census, a: Vessel, b: Vessel) {
+  require census.assembly.vessels.has(a), census.assembly.vessels.has(b), a != b
+  claim (any pot in census.pots { is_within(a, pot) and is_within(b, pot) })
+    == any chain in census.chains {
+      not chain.is_doubtful() and chain.groups.has(a) and chain.groups.has(b)
+    }
+
+  prove every chain in census.chains {
+    chain.groups.has(a) == is_within(a, chain.whole)
+      and chain.groups.has(b) == is_within(b, chain.whole)
+  }
+
+  prove every chain in census.chains { chain.is_doubtful() or census.pots.has(chain.whole) }
+  prove every vessel in census.assembly.vessels {
+    not (is_within(a, vessel) and is_within(b, vessel))
+  }
+
+  prove every pot in census.pots { is_pot(pot, census.assembly.vessels, census.chains) }
+}
+
+// **No group is split** between pots, so a pot that has one of its fragments has them all.
+pub proof fn counts_groups_whole(census: Census, pot: Vessel, group: Vessel) {
+  require census.pots.has(pot), census.assembly.vessels.has(group)
+  claim if any member in group.members { pot.members.has(member) } { is_within(group, pot) }
+}
+
+// **Resemblance makes no impossible pot.** Any such pot is a flagged vessel, which joins formed.
+pub proof fn impossible_pot_is_flagged(census: Census, pot: Vessel) {
+  require census.pots.has(pot)
+  require cannot_be_one_pot(pot.members, census.assembly.finds, census.assembly.links)
+  claim census.assembly.vessels.has(pot) and pot.is_flagged()
 }
