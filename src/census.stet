@@ -19,6 +19,10 @@ pub type Census {
     any pot in @pots { pot.members.has(position) }
   }
   claim are_disjoint(@pots)
+  claim every pot in @pots { pot.sums_up(@assembly.finds) }
+
+  // **Everything is counted once,** and in the right row.
+  claim @counts.add_up(@pots, @assembly.finds) and @counts.are_right(@pots, @assembly.finds)
 
 pub fn Census.of(take assembly: Assembly) -> Census {
   // **The groups stay separate.**

@@ -54,7 +54,7 @@ fn by_layer_lines(counts: Counts) -> List<Text> {
 }
 
 fn by_clay_lines(counts: Counts) -> List<Text> {
-  var lines = counts.by_clay.map(row => "{clay_label(row.clay)}: {figures(row.tally)}")
+  var lines = counts.by_clay.map(row => "{clay_label(row.heading)}: {figures(row.tally)}")
   lines.push("total: {figures(counts.total)}")
   lines
 }

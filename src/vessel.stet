@@ -32,12 +32,14 @@ pub spec fn are_disjoint(vessels: [Vessel]) -> Bool {
 }
 
 // Whether its rim, clays and layers are those that the finds list gives its fragments.
-// No layer is there twice, or it would seem to be linked to itself.
+// No layer is there twice, or it would seem to be linked to itself, and no clay, or it would seem
+// mixed.
 pub spec fn Vessel.sums_up(self, finds: [Find]) -> Bool {
   @rim.units == @members.sum(member => finds.get(member)?.rim.units else 0)
     and (every name: Text { @clays.has(name) == has_clay(@members, finds, name) })
     and (every name: Text { @layers.has(name) == has_layer(@members, finds, name) })
     and @layers.all_distinct(name => name)
+    and @clays.all_distinct(name => name)
 }
 
 spec fn has_clay(members: [Size], finds: [Find], name: Text) -> Bool {
@@ -70,6 +72,7 @@ pub fn Vessel.of(group: Group, finds: [Find]) -> Vessel {
 
 fn clays_of(members: [Size], finds: [Find]) -> List<Text> {
   claim every name: Text { result.has(name) == has_clay(members, finds, name) }
+  claim result.all_distinct(name => name)
   claim (result.size > 1) == has_two_clays(members, finds)
 
   clays = distinct(members.filter_map(member => finds[member].clay))
