@@ -72,6 +72,16 @@ fn run(command: Command) -> u8 {
     }
   }
 
+  claim if succeeds and command is :pots(_, _) {
+    any Assembly.of(_, _) returned assembly {
+      any Census.of(_) returned census {
+        census.assembly == assembly
+          and io.printed() == pot_report(census).bytes
+          and result == Int(census.has_faults())
+      }
+    }
+  }
+
   match command {
     :vessels(finds, notes) => {
       assembly = read_assembly(finds, notes)

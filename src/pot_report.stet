@@ -3,9 +3,21 @@ import ./assembly { Assembly }
 import ./census { Census }
 import ./chains { Chain }
 import ./counts { Clay, Counts, Tally }
-import ./report { cited, contradiction_lines, details, marked_name, percent, section }
+import ./report { cited, contradiction_lines, details, marked_name, percent, printed, section }
 
 pub fn pot_report(census: Census) -> Text {
+  // **Nothing is cut.** It's these five sections, whole, and nothing else.
+  claim result.bytes
+    == printed("Probable pots", probable_lines(census))
+      + ['\n']
+      + printed("Doubtful chains", doubtful_lines(census))
+      + ['\n']
+      + printed("Contradictions", contradiction_lines(census.assembly))
+      + ['\n']
+      + printed("Count by layer", by_layer_lines(census.counts))
+      + ['\n']
+      + printed("Count by clay", by_clay_lines(census.counts))
+
   [
     section("Probable pots", probable_lines(census)),
     section("Doubtful chains", doubtful_lines(census)),
