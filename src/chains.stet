@@ -136,9 +136,6 @@ proof fn has_two_groups(whole: Vessel, resemblance: Resemblance, assembly: Assem
 
   (a, b) = (assembly.vessels[resemblance.left], assembly.vessels[resemblance.right])
   prove whole.members.has(a.members[0]) and whole.members.has(b.members[0])
-  prove a != b
-  inside = assembly.vessels.filter(vessel => whole.members.has(vessel.members[0]))
-  prove inside.has(a) and inside.has(b)
 }
 
 // Returns each chain taken whole, and each group that's in no chain.
@@ -165,10 +162,6 @@ proof fn takes_it_whole(whole: Vessel, assembly: Assembly, links: [Link]) {
   require keeps_joins_whole(whole.members, links), is_joined_up(whole.members, links)
   require whole.is_flagged() == cannot_be_one_pot(whole.members, assembly.finds, links)
   claim is_taken_whole(whole, assembly)
-
-  prove every tray: SpecSet<Size> {
-    if parts_nothing(tray, assembly.links) { parts_no_join(tray, links) }
-  }
 
   prove hangs_together(whole.members, assembly.links)
   prove parts_no_join(SpecSet.of(whole.members), assembly.links)
@@ -201,7 +194,6 @@ pub fn pots_in(assembly: Assembly, chains: [Chain]) -> List<Vessel> {
   probable = chains.filter(chain => not chain.is_doubtful()).map(chain => chain.whole)
   pot_of = vessel_positions(probable)
   others = assembly.vessels.filter(vessel => not pot_of.has(vessel.members[0]))
-  prove every chain in chains { chain.is_doubtful() or probable.has(chain.whole) }
   prove every pot in probable {
     any chain in chains { not chain.is_doubtful() and chain.whole == pot }
   }
@@ -217,24 +209,9 @@ pub fn pots_in(assembly: Assembly, chains: [Chain]) -> List<Vessel> {
     }
   }
 
-  prove every vessel in assembly.vessels {
-    others.has(vessel)
-      == every chain in chains { chain.is_doubtful() or not chain.groups.has(vessel) }
-  }
-
   prove are_disjoint(others)
-  prove every pot in probable {
-    every other in others {
-      every member in other.members { not pot.members.has(member) }
-    }
-  }
 
   prove are_disjoint(probable + others) by { stay_disjoint(probable, others) }
-  prove every vessel in assembly.vessels {
-    others.has(vessel) or any pot in probable {
-      every member in vessel.members { pot.members.has(member) }
-    }
-  }
 
   probable + others
 }

@@ -209,9 +209,6 @@ fn rows_by<K: Key + Copy, O: Ordered>(
   }
 
   rows = items.group_by(key).map((heading, alike) => Row { heading, tally: added_up(alike) })
-  prove every row in rows {
-    is_sum_of(row.tally, items.filter(item => key(item) == row.heading))
-  }
 
   proof rows_add_up(rows, items, key, row => row.tally.fragments, item => item.tally.fragments)
   proof rows_add_up(rows, items, key, row => row.tally.rim.units, item => item.tally.rim.units)

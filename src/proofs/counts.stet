@@ -37,18 +37,6 @@ proof fn rows_add_up<K: Key + Copy>(
 
   claim rows.sum(of_row) == items.sum(of_item)
 
-  prove every row in rows {
-    of_row(row) == items.sum(item => if key(item) == row.heading { of_item(item) } else { 0 })
-  } by {
-    filter_sum(items, item => key(item) == row.heading, of_item)
-  }
-
-  prove every item in items {
-    of_item(item) == rows.sum(row => if key(item) == row.heading { of_item(item) } else { 0 })
-  } by {
-    is_in_one_row(rows, key(item), of_item(item))
-  }
-
   sum_by_rows_or_columns(
     rows,
     items,
@@ -56,12 +44,6 @@ proof fn rows_add_up<K: Key + Copy>(
     of_row,
     of_item,
   )
-}
-
-proof fn is_in_one_row<K: Key + Copy>(rows: [Row<K>], heading: K, amount: Int) {
-  require rows.all_distinct(row => row.heading)
-  claim rows.sum(row => if heading == row.heading { amount } else { 0 })
-    == if any row in rows { row.heading == heading } { amount } else { 0 }
 }
 
 proof fn counts_by_sum<T: Exact>(all: [T], passes: fn(T) -> Bool) {
@@ -82,9 +64,6 @@ proof fn splits(
   require every at in 0..finds.size { of_item(items[at]) == of_position(at) }
   require every at in 0..pots.size { of_item(items[finds.size + at]) == of_pot(pots[at]) }
   claim items.sum(of_item) == range_list(0, finds.size).sum(of_position) + pots.sum(of_pot)
-
-  prove items[..finds.size].sum(of_item) == range_list(0, finds.size).sum(of_position)
-  prove items[finds.size..].sum(of_item) == pots.sum(of_pot)
 }
 
 // The items that pass a test add up to the fragments and the pots that they stand for.
@@ -108,9 +87,7 @@ proof fn part_is_right(
   filter_sum(items, has_item, item => item.tally.fragments)
   filter_sum(items, has_item, item => item.tally.rim.units)
   filter_sum(items, has_item, item => item.tally.pots)
-  filter_sum(range_list(0, finds.size), has_position, at => rim_at(at, finds))
   counts_by_sum(range_list(0, finds.size), has_position)
-  counts_by_sum(pots, has_pot)
   splits(
     items,
     finds,
