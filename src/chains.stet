@@ -1,4 +1,6 @@
 // A chain is all the groups that resemblances connect. They stay separate groups in the assembly.
+part proofs/chains
+
 import ./assembly { Assembly, cannot_be_one_pot, vessels_of }
 import ./groups { Link, is_joined_up, is_tidy, keeps_joins_whole, parts_no_join }
 import ./resemblance { Resemblance, vessel_positions }
@@ -129,15 +131,6 @@ pub fn chains_in(assembly: Assembly) -> List<Chain> {
   chains
 }
 
-proof fn has_two_groups(whole: Vessel, resemblance: Resemblance, assembly: Assembly) {
-  require is_taken_whole(whole, assembly), assembly.resemblances.has(resemblance)
-  require whole.members.has(resemblance.link.left)
-  claim assembly.vessels.filter(vessel => whole.members.has(vessel.members[0])).size >= 2
-
-  (a, b) = (assembly.vessels[resemblance.left], assembly.vessels[resemblance.right])
-  prove whole.members.has(a.members[0]) and whole.members.has(b.members[0])
-}
-
 // Returns each chain taken whole, and each group that's in no chain.
 fn wholes_in(assembly: Assembly) -> List<Vessel> {
   claim are_disjoint(result)
@@ -154,17 +147,6 @@ fn wholes_in(assembly: Assembly) -> List<Vessel> {
   }
 
   wholes
-}
-
-proof fn takes_it_whole(whole: Vessel, assembly: Assembly, links: [Link]) {
-  require links == assembly.links.map(link => as_if_joined(link))
-  require is_tidy(whole.members, assembly.finds.size), whole.sums_up(assembly.finds)
-  require keeps_joins_whole(whole.members, links), is_joined_up(whole.members, links)
-  require whole.is_flagged() == cannot_be_one_pot(whole.members, assembly.finds, links)
-  claim is_taken_whole(whole, assembly)
-
-  prove hangs_together(whole.members, assembly.links)
-  prove parts_no_join(SpecSet.of(whole.members), assembly.links)
 }
 
 fn as_if_joined(link: Link) -> Link {
@@ -214,15 +196,4 @@ pub fn pots_in(assembly: Assembly, chains: [Chain]) -> List<Vessel> {
   prove are_disjoint(probable + others) by { stay_disjoint(probable, others) }
 
   probable + others
-}
-
-proof fn stay_disjoint(some_pots: [Vessel], others: [Vessel]) {
-  require are_disjoint(some_pots), are_disjoint(others)
-  require every pot in some_pots {
-    every other in others {
-      every member in other.members { not pot.members.has(member) }
-    }
-  }
-
-  claim are_disjoint(some_pots + others)
 }
