@@ -45,9 +45,9 @@ None.
   A flagged vessel links its layers too, and is marked there.
 - A vessel is named after its lowest fragment. Vessels are listed in that order.
 - A chain is named after its lowest fragment too. Chains, and the groups in each, go by name.
-- A doubtful chain gives its reasons in this order: rim, clays, and each standing `!` within it, even
-  inside one vessel. Then it cites each standing resemblance between two of its groups. Statements
-  are in the order noted.
+- A doubtful chain gives its reasons in this order: rim, clays, and each standing `!` within it,
+  even inside one vessel. Then it cites each standing resemblance between two of its groups.
+  Statements are in the order noted.
 - A fragment and its rim count in the fragment's own layer, or under `no known layer`. They count
   under their pot's clay, which is `mixed clays` if it has several known ones, and `no known clay`
   if it has none.

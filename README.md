@@ -1,11 +1,13 @@
 # Potsherd Join Note Reader
 
 `potsherd` reads a registrar's mending notes and a list of finds. It gathers the fragments into
-vessels, and lists those, the contradictions, and the layers that joins link. It replaces the Python
-reader in python/join_notes.py, which still reads every line too, as a check.
+vessels, and lists those, the contradictions, and the layers that joins link. It also counts the
+pots by layer and clay. It replaces the Python reader in python/join_notes.py, which still reads
+every line too, as a check.
 
     stet build    # needs Python 3.11; keep the folder main.foreign beside the program
     tmp/main vessels example/finds.csv example/notes.txt
+    tmp/main pots example/finds.csv example/notes.txt
     tmp/main expand example/notes.txt    # lists what each note says in full
 
 With these notes,
@@ -42,6 +44,44 @@ It exits with 0 if all is well, and with 1 if the report has a contradiction. It
 the input has a mistake or main.foreign is missing (2), or if the readers disagree or the old one
 fails (3). 4 means that the output couldn't be written.
 
+## Counting pots
+A *chain* is two or more groups (vessels and unjoined fragments) that standing resemblances connect,
+directly or through others. It's *doubtful* if, taken whole, it has more than one full rim, more
+than one known clay, or two fragments that can't share a pot. Otherwise it's a *probable pot*, and
+counts as one. Every other group counts as one pot too, even if it's flagged or in a doubtful chain.
+
+With the same files, `pots` prints:
+
+    Probable pots
+      pot 1041.1: rim 32.5%; clay grey; layers 101, 104
+        vessel 1041.1, fragment 1057.4
+
+    Doubtful chains
+      none
+
+    Contradictions
+      vessel 1102.1
+        has more than one full rim, 115%: 1102.1 has 60%, 1102.2 has 55%
+        was formed by
+          line 3: 1102.1 + 1102.2
+
+    Count by layer
+      layer 101, clay grey: fragments 2; rim 20%; pots 1
+      layer 104, clay grey: fragments 2; rim 12.5%; pots 0
+      layer 110, clay red: fragments 2; rim 115%; pots 1
+
+    Count by clay
+      clay grey: fragments 4; rim 32.5%; pots 1
+      clay red: fragments 2; rim 115%; pots 1
+      total: fragments 6; rim 147.5%; pots 2
+
+A fragment counts in its own layer, and under its pot's clay. A pot counts once, in the known layer
+that has most of its fragments, so a row may have `pots 0`. NOTES.md has the finer rules.
+
+`pots` exits with 1 if there's a doubtful chain or a contradiction, and otherwise as `vessels` does.
+`vessels` judges each resemblance alone, so it may pass notes in which `pots` finds a doubtful
+chain.
+
 ## The notes
 Each line is one note, and `#` starts a comment. A fragment is `BAG.PIECE`.
 
@@ -70,7 +110,8 @@ will be saved as 1041.1. Write each layer and clay in full, and not as a ditto.
 
 ## What's proved
 The proofs start where a line has been read as a note and a row as a find, and end at what `vessels`
-prints. They cover runs that finish, so they don't rule out a crash or running out of memory.
+or `pots` prints. They cover runs that finish, so they don't rule out a crash or running out of
+memory.
 
 **Nothing is lost on the way in.**
 - Each row below the header gives exactly one find, unless all its cells are blank, and no fragment
@@ -92,12 +133,27 @@ prints. They cover runs that finish, so they don't rule out a crash or running o
 - A retraction is a contradiction exactly when no earlier line says its statement.
 - Layers are linked exactly when one vessel has fragments from each.
 
-**The report shows them.**
+**The report of `vessels` shows them.**
 - Its first two sections name each fragment once, under its own group, and mark just the vessels
   that are flagged.
 - Each flagged vessel is listed under Contradictions with every join that formed it and that join's
   line. If it has more than one full rim, the report says so.
 - Once the report is printed, the exit code is 1 if it lists a contradiction, and otherwise 0.
+
+**The pots keep the rules,** which src/rules.stet and the claims on `Census` state.
+- A chain is all the groups that standing resemblances connect, and every resemblance between two
+  groups is in one. It's doubtful exactly when, taken whole, it can't be one pot by its rim, its
+  clays or a `!`.
+- Two groups count as one pot exactly when they're in one chain that isn't doubtful. No group is
+  changed, or split between pots. A pot that couldn't exist is always a single flagged vessel.
+- Each count has every fragment, its rim and every pot exactly once, and adds up to the total. Each
+  is in the row for its layer and its pot's clay. A tie goes to the first layer in the pot's list,
+  whose order is only tested.
+- The chains, pots and counts are the same as if a statement that no longer stands had never been
+  noted.
+- `pots` prints its five sections whole, and its Contradictions are those of `vessels`. It then
+  exits with 1 if there's a doubtful chain or a contradiction, and otherwise 0. Turning the chains
+  and the counts into lines is only tested.
 
 ## What's checked on every run
 The new reader and the Python one have to expand every line in the same way. It's proved that
@@ -109,9 +165,12 @@ converts its answers.
 - What one line of shorthand, the header or one row means, and which of those can't be read. That
   includes noticing ditto marks, odd line breaks, and a stray quote that runs rows together.
 - The rest of the report's wording: the figures, clays and layers that it prints, the reasons that
-  it gives, and its lines on resemblances, retractions and linked layers. So is the order of vessels.
+  it gives, and its lines on resemblances, retractions and linked layers. So is the order of
+  vessels.
+- The lines that `pots` prints for chains and counts, with their figures and reasons, the order of
+  chains and rows, and that no row is without a fragment.
 - What `expand` prints, the messages for mistakes, and exit codes 2 to 4.
 
-The two readers are compared on generated and damaged notes. The whole report is compared with a
-plain model's, on generated digs and on two of 400 fragments. A script runs 100,000 fragments, which
-take about two seconds, and reads every one of them back from the report.
+The two readers are compared on generated and damaged notes. Both reports are compared whole with a
+plain model's, on generated digs and on four of 400 fragments. A script runs 100,000 fragments
+through each command, which takes about two seconds, and reads every one of them back.

@@ -8,5 +8,10 @@ code=0
 test "$code" = 1
 diff "$example/report.txt" report
 
+code=0
+"$PROGRAM" pots "$example/finds.csv" "$example/notes.txt" > pots || code=$?
+test "$code" = 1
+diff "$example/pots.txt" pots
+
 # Python's examples in the module's own documentation have to stay true too.
 python3 -B -m doctest "$example/../python/join_notes.py"
