@@ -1,7 +1,10 @@
 # Notes
 
 ## Open questions
-None.
+- Should `--min-fragments` hide a small vessel that's flagged? Its ticket gives Contradictions only
+  for the groups that remain, but doesn't lift rules 3 and 5, and SPEC.md says "always flagged". So
+  such a vessel is still under Contradictions, with its notes, and the exit code is 1. Everywhere
+  else it's left out like any small group. Hiding it would take a change to those rules.
 
 ## Rules that must always hold
 1. Every fragment in the finds list is in exactly one group.
@@ -15,6 +18,10 @@ None.
 7. Groups count as one pot exactly when they're in one chain that isn't doubtful. They stay separate
    groups.
 8. Each count has every fragment, its rim and every pot exactly once, so both add up to the total.
+9. A group that remains under `--min-fragments` has the same name, fragments and figures as in the
+   full report. Without the option, nothing is left out and there's no Left out section.
+10. The fragments and rim of the remaining groups, with those under Left out, add up to the whole
+    finds list.
 
 ## Other rules
 - Exactly one full rim isn't flagged. A share has at most two decimals, and is never rounded.
@@ -44,6 +51,8 @@ None.
 - Layers are linked if one vessel has fragments from each, even through an unstratified fragment.
   A flagged vessel links its layers too, and is marked there.
 - A vessel is named after its lowest fragment. Vessels are listed in that order.
+- With `--min-fragments`, a contradicted resemblance between two small groups isn't listed, even if
+  one of them is flagged, and doesn't count toward the exit code.
 - A chain is named after its lowest fragment too. Chains, and the groups in each, go by name.
 - A doubtful chain gives its reasons in this order: rim, clays, and each standing `!` within it,
   even inside one vessel. Then it cites each standing resemblance between two of its groups.
