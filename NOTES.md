@@ -51,6 +51,7 @@
 - Layers are linked if one vessel has fragments from each, even through an unstratified fragment.
   A flagged vessel links its layers too, and is marked there.
 - A vessel is named after its lowest fragment. Vessels are listed in that order.
+- `--min-fragments` is refused if it's given twice. Its N may have a plus sign or leading zeros.
 - With `--min-fragments`, a contradicted resemblance between two small groups isn't listed, even if
   one of them is flagged, and doesn't count toward the exit code.
 - A chain is named after its lowest fragment too. Chains, and the groups in each, go by name.

@@ -1,35 +1,48 @@
 // Layers are linked if one vessel has fragments from each. Only joins make a vessel, so a
 // resemblance links nothing.
+import ./selection { Minimum, remains }
 import ./vessel { Vessel, layer_order }
 
 // `vessels` are the positions of those that come from exactly these layers.
 pub data LinkedLayers { layers: List<Text>, vessels: List<Size> }
 
-pub fn linked_layers(vessels: [Vessel]) -> List<LinkedLayers> {
-  // Each vessel that spans layers is listed under just those, and no other vessel is listed.
+spec fn belongs_under(layers: [Text], position: Size, vessels: [Vessel], minimum: Int) -> Bool {
+  vessels.get(position) is some(vessel)
+    and vessel.layers == layers
+    and vessel.members.size >= minimum
+}
+
+pub fn linked_layers(vessels: [Vessel], minimum: Minimum) -> List<LinkedLayers> {
+  // Each remaining vessel that spans layers is listed under just those, and no other is listed.
   claim every position, vessel in vessels {
-    vessel.layers.size <= 1 or any linked in result { linked.vessels.has(position) }
+    vessel.layers.size <= 1
+      or vessel.members.size < minimum
+      or any linked in result { linked.vessels.has(position) }
   }
 
   claim every linked in result {
-    linked.layers.size > 1
-      and linked.vessels.size > 0
-      and every position in linked.vessels { vessels.get(position)?.layers == linked.layers }
+    linked.layers.size > 1 and linked.vessels.size > 0 and every position in linked.vessels {
+      belongs_under(linked.layers, position, vessels, minimum)
+    }
   }
 
   var by_layers = Map<List<Text>, List<Size>>()
   for position, vessel in vessels {
     invariant every at, done in vessels[..position] {
-      done.layers.size <= 1 or (by_layers.get(done.layers) is some(positions) and positions.has(at))
+      done.layers.size <= 1
+        or done.members.size < minimum
+        or (by_layers.get(done.layers) is some(positions) and positions.has(at))
     }
 
     invariant every layers, positions in by_layers {
       layers.size > 1
         and positions.size > 0
-        and every at in positions { vessels.get(at)?.layers == layers }
+        and every at in positions { belongs_under(layers, at, vessels, minimum) }
     }
 
-    if vessel.layers.size > 1 { by_layers.get_or_insert(vessel.layers, []).push(position) }
+    if vessel.layers.size > 1 and remains(vessel, minimum) {
+      by_layers.get_or_insert(vessel.layers, []).push(position)
+    }
   }
 
   by_layers

@@ -1,4 +1,4 @@
-// potsherd vessels FINDS NOTES
+// potsherd vessels [--min-fragments N] FINDS NOTES
 // potsherd pots FINDS NOTES
 // potsherd expand NOTES
 import cli
@@ -11,14 +11,21 @@ import ./notebook { Notebook }
 import ./pot_report { pot_report }
 import ./refusal { Refusal }
 import ./report { report }
+import ./selection { Minimum, no_minimum, shows_contradiction }
 
 // Reads pottery mending notes, and gathers the fragments into vessels.
 type Command =
-  | vessels(finds: cli.File, notes: cli.File)  // list vessels, contradictions and linked layers
-  | pots(finds: cli.File, notes: cli.File)     // count the pots by layer and clay
-  | expand(notes: cli.File)                    // list what each note says in full
+  // list vessels, contradictions and linked layers
+  | vessels(finds: cli.File, notes: cli.File, Options)
+  | pots(finds: cli.File, notes: cli.File)  // count the pots by layer and clay
+  | expand(notes: cli.File)                 // list what each note says in full
+
+data Options {
+  min_fragments: Minimum?,  // leave out the groups that have fewer than N fragments
+}
 
 Command is cli.Cli
+Options is cli.Cli { min_fragments as "--min-fragments N" }
 
 fn read_text(file: cli.File) -> Text {
   claim if succeeds {
@@ -41,7 +48,7 @@ fn print(text: Str) {
 
 spec fn notes_file(command: Command) -> cli.File {
   match command {
-    :vessels(_, notes) | :pots(_, notes) | :expand(notes) => notes
+    :vessels(_, notes, _) | :pots(_, notes) | :expand(notes) => notes
   }
 }
 
@@ -53,7 +60,7 @@ fn run(command: Command) -> u8 {
 
   claim before read_finds(text) {
     any read_text(file) returned contents {
-      contents == text and command is :vessels(finds, _) | :pots(finds, _) and file == finds
+      contents == text and command is :vessels(finds, _, _) | :pots(finds, _) and file == finds
     }
   }
 
@@ -66,9 +73,10 @@ fn run(command: Command) -> u8 {
   }
 
   // **The whole report is printed,** and the exit code says whether it has a contradiction.
-  claim if succeeds and command is :vessels(_, _) {
+  claim if succeeds and command is :vessels(_, _, options) {
     any Assembly.of(_, _) returned assembly {
-      io.printed() == report(assembly).bytes and result == Int(assembly.has_contradictions())
+      io.printed() == report(assembly, options.min_fragments).bytes
+        and result == Int(shows_contradiction(assembly, options.min_fragments else no_minimum))
     }
   }
 
@@ -83,10 +91,10 @@ fn run(command: Command) -> u8 {
   }
 
   match command {
-    :vessels(finds, notes) => {
+    :vessels(finds, notes, options) => {
       assembly = read_assembly(finds, notes)
-      print(report(assembly))
-      if assembly.has_contradictions() { return 1 }
+      print(report(assembly, options.min_fragments))
+      if shows_contradiction(assembly, options.min_fragments else no_minimum) { return 1 }
     }
     :pots(finds, notes) => {
       census = Census.of(read_assembly(finds, notes))
@@ -100,7 +108,8 @@ fn run(command: Command) -> u8 {
 }
 
 fn main() -> u8 {
-  command = cli.read<Command>("potsherd") catch e { return cli.report(e) }
+  // If an option could be repeated, only its last value would be checked.
+  command = cli.read<Command>("potsherd", reject_repeats: true) catch e { return cli.report(e) }
   run(command) catch refusal {
     for message in refusal.messages {
       _ = io.report(refusal.cause.exit_code, "potsherd: {system.unquoted_line(message)}")

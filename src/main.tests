@@ -159,6 +159,57 @@ test "a wrong command line gives no report" with scenarios {
   })
 }
 
+test "the minimum may come before, between or after the files" with scenarios {
+  with_notes("1.1 + .2\n", () => {
+    result = run_command("vessels --min-fragments 2 finds notes")
+    expect result.exit_code == 0 and result.stdout.contains("\nUnjoined fragments\n  none\n")
+    expect run_command("vessels finds --min-fragments 2 notes") == result
+    expect run_command("vessels finds notes --min-fragments 2") == result
+  })
+}
+
+test "the minimum has to be a whole number from 1 to 1000000" with scenarios {
+  with_notes("", () => {
+    value = each("0", "-1", "1000001", "99999999999999999999", "2.5", "1e3", "1,000", "two", "")
+    result = run_command("vessels finds notes --min-fragments{each(" ", "=")}{value}")
+    expect result.exit_code == 2 and result.stdout == ""
+    expect result.stderr.contains("--min-fragments")
+  })
+}
+
+test "a second minimum can't hide a wrong one" with scenarios {
+  with_notes("", () => {
+    result =
+      run_command("vessels --min-fragments {each("0", "x", "2")} finds notes --min-fragments 3")
+    expect result == refused(2, ["--min-fragments was given twice (see --help)"])
+  })
+}
+
+test "only vessels takes a minimum" with scenarios {
+  with_notes("", () => {
+    result = run_command("{each("pots finds notes", "expand notes")} --min-fragments 1")
+    expect result.exit_code == 2 and result.stdout == ""
+    expect result.stderr.contains("--min-fragments")
+  })
+}
+
+test "with a minimum, the exit code goes by the contradictions that are printed" with scenarios {
+  (notes, exit_code) = each(
+    ("1.1 + .2 ~ .3", u8(0)),
+    ("1.1 ~ .2 ! .1", 0),
+    ("1.1 + .2 + .3", 1),
+    ("1.1 + .2 ! .1", 1),
+    ("retract 1.1 + .2", 1),
+  )
+
+  with_notes(notes, () => {
+    expect run_command("vessels finds notes").exit_code == 1
+    result = run_command("vessels --min-fragments 4 finds notes")
+    expect result.exit_code == exit_code
+    expect result.stdout.contains("\nContradictions\n  none\n") == (exit_code == 0)
+  })
+}
+
 test "lost output is reported" with scenarios {
   with_notes("1.1 + .2\n", () => {
     process = start_command(each("expand notes", "vessels finds notes", "pots finds notes"))

@@ -4,6 +4,7 @@ import ./census { Census }
 import ./chains { Chain }
 import ./counts { Clay, Counts, Tally }
 import ./report { cited, contradiction_lines, details, marked_name, percent, printed, section }
+import ./selection { no_minimum }
 
 pub fn pot_report(census: Census) -> Text {
   // **Nothing is cut.** It's these five sections, whole, and nothing else.
@@ -12,7 +13,7 @@ pub fn pot_report(census: Census) -> Text {
       + ['\n']
       + printed("Doubtful chains", doubtful_lines(census))
       + ['\n']
-      + printed("Contradictions", contradiction_lines(census.assembly))
+      + printed("Contradictions", contradiction_lines(census.assembly, no_minimum))
       + ['\n']
       + printed("Count by layer", by_layer_lines(census.counts))
       + ['\n']
@@ -21,7 +22,7 @@ pub fn pot_report(census: Census) -> Text {
   [
     section("Probable pots", probable_lines(census)),
     section("Doubtful chains", doubtful_lines(census)),
-    section("Contradictions", contradiction_lines(census.assembly)),
+    section("Contradictions", contradiction_lines(census.assembly, no_minimum)),
     section("Count by layer", by_layer_lines(census.counts)),
     section("Count by clay", by_clay_lines(census.counts)),
   ].join("\n")

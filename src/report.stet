@@ -5,27 +5,30 @@ import ./finds { Find, Percent }
 import ./groups { Link }
 import ./layers { linked_layers }
 import ./resemblance { Objection, Resemblance }
+import ./selection { Minimum, no_minimum, remains, shown_resemblances, shows_contradiction }
 import ./vessel { Vessel }
 
-pub fn report(assembly: Assembly) -> Text {
+pub fn report(assembly: Assembly, min_fragments: Minimum? = none) -> Text {
   // **Nothing is cut.** It's these five sections, whole, and nothing else.
+  spec least = min_fragments else no_minimum
   claim result.bytes
-    == printed("Vessels", vessel_lines(assembly))
+    == printed("Vessels", vessel_lines(assembly, least))
       + ['\n']
-      + printed("Unjoined fragments", unjoined_lines(assembly))
+      + printed("Unjoined fragments", unjoined_lines(assembly, least))
       + ['\n']
-      + printed("Resemblances between groups", resemblance_lines(assembly))
+      + printed("Resemblances between groups", resemblance_lines(assembly, least))
       + ['\n']
-      + printed("Contradictions", contradiction_lines(assembly))
+      + printed("Contradictions", contradiction_lines(assembly, least))
       + ['\n']
-      + printed("Layers linked by joins", layer_lines(assembly))
+      + printed("Layers linked by joins", layer_lines(assembly, least))
 
+  minimum = min_fragments else no_minimum
   [
-    section("Vessels", vessel_lines(assembly)),
-    section("Unjoined fragments", unjoined_lines(assembly)),
-    section("Resemblances between groups", resemblance_lines(assembly)),
-    section("Contradictions", contradiction_lines(assembly)),
-    section("Layers linked by joins", layer_lines(assembly)),
+    section("Vessels", vessel_lines(assembly, minimum)),
+    section("Unjoined fragments", unjoined_lines(assembly, minimum)),
+    section("Resemblances between groups", resemblance_lines(assembly, minimum)),
+    section("Contradictions", contradiction_lines(assembly, minimum)),
+    section("Layers linked by joins", layer_lines(assembly, minimum)),
   ].join("\n")
 }
 
@@ -49,9 +52,10 @@ spec fn written(member: Size, finds: [Find]) -> [u8] {
   signed_decimal(find.fragment.bag) + ['.'] + signed_decimal(find.fragment.piece)
 }
 
-fn vessel_lines(assembly: Assembly) -> List<Text> {
-  // **Every joined fragment is printed once.** A vessel has a heading, and a line of its members.
-  spec joined = assembly.vessels.filter(vessel => vessel.members.size != 1)
+fn vessel_lines(assembly: Assembly, minimum: Minimum) -> List<Text> {
+  // **Every joined fragment that remains is printed once.** A vessel has a heading, and a line of
+  // its members.
+  spec joined = assembly.vessels.filter(vessel => vessel.members.size >= max(2, minimum))
   claim result.size == 2 * joined.size
   claim every at, vessel in joined {
     heads(result[2 * at], vessel, assembly.finds)
@@ -60,11 +64,11 @@ fn vessel_lines(assembly: Assembly) -> List<Text> {
 
   var lines = List<Text>()
   for at, vessel in assembly.vessels {
-    spec done = assembly.vessels[..at].filter(each => each.members.size != 1)
+    spec done = assembly.vessels[..at].filter(each => each.members.size >= max(2, minimum))
 
     invariant lines.size == 2 * done.size
 
-    if vessel.is_unjoined() { continue }
+    if vessel.is_unjoined() or not remains(vessel, minimum) { continue }
     lines.push(heading(assembly, vessel))
     lines.push(member_line(assembly, vessel))
   }
@@ -100,9 +104,9 @@ fn member_line(assembly: Assembly, vessel: Vessel) -> Text {
   "  {fragments.join(", ")}"
 }
 
-fn unjoined_lines(assembly: Assembly) -> List<Text> {
-  // **Every other fragment is printed once,** on a line of its own.
-  spec alone = assembly.vessels.filter(vessel => vessel.members.size == 1)
+fn unjoined_lines(assembly: Assembly, minimum: Minimum) -> List<Text> {
+  // **Every other fragment that remains is printed once,** on a line of its own.
+  spec alone = assembly.vessels.filter(vessel => vessel.members.size == 1 and minimum == 1)
   claim result.size == alone.size
   claim every at, vessel in alone {
     result[at].bytes.starts_with(
@@ -111,12 +115,13 @@ fn unjoined_lines(assembly: Assembly) -> List<Text> {
   }
 
   assembly.vessels
-    .filter(vessel => vessel.is_unjoined())
+    .filter(vessel => vessel.is_unjoined() and remains(vessel, minimum))
     .map(vessel => "{name(assembly, vessel)}: {details(vessel)}")
 }
 
-fn resemblance_lines(assembly: Assembly) -> List<Text> {
-  assembly.resemblances.map(each => { "{described(assembly, each)}{mark(each.is_contradicted())}" })
+fn resemblance_lines(assembly: Assembly, minimum: Minimum) -> List<Text> {
+  shown_resemblances(assembly, minimum)
+    .map(each => { "{described(assembly, each)}{mark(each.is_contradicted())}" })
 }
 
 fn described(assembly: Assembly, resemblance: Resemblance) -> Text {
@@ -125,21 +130,23 @@ fn described(assembly: Assembly, resemblance: Resemblance) -> Text {
   "{left} may belong with {right}, by {cited(assembly, resemblance.link)}"
 }
 
-pub fn contradiction_lines(assembly: Assembly) -> List<Text> {
-  // **Every flag is explained,** and the section is empty only if nothing is wrong.
+pub fn contradiction_lines(assembly: Assembly, minimum: Minimum) -> List<Text> {
+  // **Every flag is explained,** however small its vessel is, and the section is empty only if
+  // there's no contradiction to show.
   spec explained = assembly.vessels
     .filter(vessel => vessel.is_flagged())
     .flat_map(vessel => flag_lines(assembly, vessel))
   claim explained.is_prefix_of(result)
-  claim result.is_empty() != assembly.has_contradictions()
+  claim result.is_empty() != shows_contradiction(assembly, minimum)
 
   var lines = assembly.vessels
     .filter(vessel => vessel.is_flagged())
     .flat_map(vessel => flag_lines(assembly, vessel))
-  for at, resemblance in assembly.resemblances {
+  resemblances = shown_resemblances(assembly, minimum)
+  for at, resemblance in resemblances {
     invariant explained.is_prefix_of(lines)
     invariant (lines.size > 0)
-      == (explained.size > 0 or assembly.resemblances[..at].any(each => each.objections.size > 0))
+      == (explained.size > 0 or resemblances[..at].any(each => each.objections.size > 0))
 
     if resemblance.is_contradicted() { lines.push(described(assembly, resemblance)) }
     for objection in resemblance.objections { lines.push("  but {reason(assembly, objection)}") }
@@ -191,8 +198,8 @@ fn reason(assembly: Assembly, objection: Objection) -> Text {
   }
 }
 
-fn layer_lines(assembly: Assembly) -> List<Text> {
-  linked_layers(assembly.vessels).map(linked => {
+fn layer_lines(assembly: Assembly, minimum: Minimum) -> List<Text> {
+  linked_layers(assembly.vessels, minimum).map(linked => {
     names = linked.vessels.map(position => marked_name(assembly, assembly.vessels[position]))
     "{labeled("layer", linked.layers)}: {names.join(", ")}"
   })

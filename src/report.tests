@@ -2,13 +2,13 @@ import ./finds { read_finds }
 import ./notebook { Notebook }
 
 // Returns the lines under one heading of the report.
-fn lines_under(title: Str, finds: [Str], notes: [Str]) -> List<Text> {
+fn lines_under(title: Str, finds: [Str], notes: [Str], minimum: Minimum? = none) -> List<Text> {
   assembly = Assembly.of(
     read_finds("fragment,layer,clay,rim\n{finds.join("\n")}"),
     Notebook.read(notes.join("\n")).entries(),
   )
 
-  text = report(assembly)
+  text = report(assembly, minimum)
   found = text.split_text("\n\n").first_where(part => part.starts_with(title))
     else panic("no such section")
   found.lines()[1..].map(line => copy line.trim_prefix("  "))
@@ -123,4 +123,41 @@ test "joins link layers, even through an unstratified fragment" {
 test "no layers are linked by a resemblance, a retracted join, or a join in one layer" {
   notes = ["1.1 + .2 ~ .3 + .1", "retract 1.1 + .3"]
   expect lines_under("Layers", ["1.1,a,,", "1.2,a,,", "1.3,b,,"], notes) == ["none"]
+}
+
+test "a group remains if it has at least the minimum, by its standing joins alone" {
+  finds = ["1.1,,,", "1.2,,,", "1.3,,,", "2.1,,,", "2.2,,,", "2.3,,,", "2.4,,,"]
+  notes = ["1.1 + .2 + .3", "2.3 ~ .1 + .2 + .1 + .4", "retract 2.4 + .1"]
+  expect lines_under("Vessels", finds, notes, 2) == lines_under("Vessels", finds, notes)
+  expect lines_under("Vessels", finds, notes, 3)
+    == ["vessel 1.1: rim 0%; clay unknown; layer unknown", "  1.1, 1.2, 1.3"]
+  expect lines_under("Vessels", finds, notes, 4) == ["none"]
+  expect lines_under("Unjoined", finds, notes, 1) == lines_under("Unjoined", finds, notes)
+  expect lines_under("Unjoined", finds, notes, 2) == ["none"]
+}
+
+test "a resemblance is listed and judged if either of its groups remains" {
+  finds = ["1.1,,grey,", "1.2,,,", "2.1,,grey,", "3.1,,red,"]
+  notes = ["1.1 + .2 ~ 2.1 ~ 3.1 ~ 1.1"]
+  contradicted = "fragment 3.1 may belong with vessel 1.1, by line 1: 3.1 ~ 1.1"
+  expect lines_under("Resemblances", finds, notes, 2)
+    == ["vessel 1.1 may belong with fragment 2.1, by line 1: 1.2 ~ 2.1", "{contradicted} (flagged)"]
+  expect lines_under("Contradictions", finds, notes, 2)
+    == [contradicted, "  but their clays differ"]
+  expect lines_under(each("Resemblances", "Contradictions"), finds, notes, 3) == ["none"]
+}
+
+test "a small vessel is still flagged with its notes, and is otherwise left out" {
+  (second, note) = each(("1.2,b,,40.01", ""), ("1.2,b,red,", ""), ("1.2,b,,", "1.1 ! .2"))
+  (finds, notes) = (["1.1,a,grey,60", second, "2.1,,,"], ["1.1 + .2 ~ 2.1", note])
+  flagged = lines_under("Contradictions", finds, notes, 3)
+  expect flagged == lines_under("Contradictions", finds, notes)
+  expect flagged[0] == "vessel 1.1" and flagged.last() == "    line 1: 1.1 + 1.2"
+  expect lines_under(each("Vessels", "Resemblances", "Layers"), finds, notes, 3) == ["none"]
+}
+
+test "only the vessels that remain link layers" {
+  finds = ["1.1,9,,", "1.2,10,,", "2.1,9,,", "2.2,10,,", "2.3,,,", "3.1,8,,", "3.2,9,,"]
+  expect lines_under("Layers", finds, ["1.1 + .2", "2.1 + .2 + .3", "3.1 + .2"], 3)
+    == ["layers 9, 10: vessel 2.1"]
 }
