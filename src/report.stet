@@ -5,11 +5,13 @@ import ./finds { Find, Percent }
 import ./groups { Link }
 import ./layers { linked_layers }
 import ./resemblance { Objection, Resemblance }
-import ./selection { Minimum, no_minimum, remains, shown_resemblances, shows_contradiction }
+import ./selection {
+  Minimum, left_out, no_minimum, remains, shown_resemblances, shows_contradiction,
+}
 import ./vessel { Vessel }
 
 pub fn report(assembly: Assembly, min_fragments: Minimum? = none) -> Text {
-  // **Nothing is cut.** It's these five sections, whole, and nothing else.
+  // **Nothing is cut.** It's these five sections, whole, and a sixth just if there's a minimum.
   spec least = min_fragments else no_minimum
   claim result.bytes
     == printed("Vessels", vessel_lines(assembly, least))
@@ -21,15 +23,26 @@ pub fn report(assembly: Assembly, min_fragments: Minimum? = none) -> Text {
       + printed("Contradictions", contradiction_lines(assembly, least))
       + ['\n']
       + printed("Layers linked by joins", layer_lines(assembly, least))
+      + if min_fragments is none {
+        []
+      } else {
+        ['\n'] + printed("Left out", left_out_lines(assembly, least))
+      }
 
   minimum = min_fragments else no_minimum
-  [
+  var sections: List<Text> = [
     section("Vessels", vessel_lines(assembly, minimum)),
     section("Unjoined fragments", unjoined_lines(assembly, minimum)),
     section("Resemblances between groups", resemblance_lines(assembly, minimum)),
     section("Contradictions", contradiction_lines(assembly, minimum)),
     section("Layers linked by joins", layer_lines(assembly, minimum)),
-  ].join("\n")
+  ]
+
+  if min_fragments is not none {
+    sections.push(section("Left out", left_out_lines(assembly, minimum)))
+  }
+
+  sections.join("\n")
 }
 
 pub spec fn printed(title: Str, lines: [Text]) -> [u8] {
@@ -203,6 +216,12 @@ fn layer_lines(assembly: Assembly, minimum: Minimum) -> List<Text> {
     names = linked.vessels.map(position => marked_name(assembly, assembly.vessels[position]))
     "{labeled("layer", linked.layers)}: {names.join(", ")}"
   })
+}
+
+fn left_out_lines(assembly: Assembly, minimum: Minimum) -> List<Text> {
+  small = left_out(assembly, minimum)
+  if small.groups == 0 { return [] }
+  ["groups {small.groups}; fragments {small.fragments}; rim {percent(small.rim)}"]
 }
 
 spec fn citation(link: Link, finds: [Find]) -> [u8] {

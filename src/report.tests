@@ -31,6 +31,7 @@ test "names that are spelled alike are one clay and one layer" {
 
 test "a dig may have no finds" {
   expect lines_under(each("Vessels", "Unjoined"), [], []) == ["none"]
+  expect lines_under("Left out", [], [], 2) == ["none"]
 }
 
 test "a mistyped join can be retracted" {
@@ -154,10 +155,20 @@ test "a small vessel is still flagged with its notes, and is otherwise left out"
   expect flagged == lines_under("Contradictions", finds, notes)
   expect flagged[0] == "vessel 1.1" and flagged.last() == "    line 1: 1.1 + 1.2"
   expect lines_under(each("Vessels", "Resemblances", "Layers"), finds, notes, 3) == ["none"]
+  expect lines_under("Left out", finds, notes, 3)[0].starts_with("groups 2; fragments 3; ")
 }
 
 test "only the vessels that remain link layers" {
   finds = ["1.1,9,,", "1.2,10,,", "2.1,9,,", "2.2,10,,", "2.3,,,", "3.1,8,,", "3.2,9,,"]
   expect lines_under("Layers", finds, ["1.1 + .2", "2.1 + .2 + .3", "3.1 + .2"], 3)
     == ["layers 9, 10: vessel 2.1"]
+}
+
+test "Left out adds up the small groups, even one that a resemblance names" {
+  finds = ["1.1,,,10", "1.2,,,", "1.3,,,", "2.1,,,60", "2.2,,,0.01", "3.1,,,70", "4.1,,,"]
+  notes = ["1.1 + .2 + .3 ~ 2.1 + .2"]
+  expect lines_under("Left out", finds, notes, 1) == ["none"]
+  expect lines_under("Left out", finds, notes, 2) == ["groups 2; fragments 2; rim 70%"]
+  expect lines_under("Left out", finds, notes, 3) == ["groups 3; fragments 4; rim 130.01%"]
+  expect lines_under("Left out", finds, notes, 4) == ["groups 4; fragments 7; rim 140.01%"]
 }

@@ -1,5 +1,6 @@
 // Chooses what the report on vessels shows, given the fewest fragments that a group may have.
 import ./assembly { Assembly }
+import ./finds { Percent }
 import ./resemblance { Resemblance }
 import ./vessel { Vessel }
 
@@ -22,4 +23,15 @@ pub fn shows_contradiction(assembly: Assembly, minimum: Minimum) -> Bool {
   assembly.vessels.any(vessel => vessel.is_flagged())
     or shown_resemblances(assembly, minimum).any(each => each.is_contradicted())
     or not assembly.stray_retractions.is_empty()
+}
+
+pub data LeftOut { groups: Int, fragments: Int, rim: Percent }
+
+pub fn left_out(assembly: Assembly, minimum: Minimum) -> LeftOut {
+  small = assembly.vessels.filter(vessel => not remains(vessel, minimum))
+  LeftOut {
+    groups: small.size,
+    fragments: small.sum(vessel => vessel.members.size),
+    rim: small.sum(vessel => vessel.rim),
+  }
 }
