@@ -256,6 +256,33 @@ test "so does the report on a whole season" with scenarios {
   expect_model_report(dig)
 }
 
+fn expect_model_selection(dig: Dig, minimum: Int) {
+  scenarios.run(
+    main,
+    autostart: false,
+    files: [("finds", dig.finds()), ("notes", dig.notes())],
+    () => {
+      expect run_command("vessels finds notes --min-fragments {minimum}")
+        == reported(dig.report(minimum))
+    },
+  )
+}
+
+type SmallMinimum = Int where 1 <= it <= 6
+
+test "with a minimum, the report matches the model's" (dig: Dig, minimum: SmallMinimum)
+    with scenarios {
+  expect_model_selection(dig, minimum)
+}
+
+test "so it does on a busier dig" (seed: Int, minimum: SmallMinimum) with scenarios {
+  expect_model_selection(Dig.random(seed, 20), minimum)
+}
+
+test "so it does on a whole season" with scenarios {
+  expect_model_selection(Dig.season(1, 400), each(1, 2, 3, 4, 1_000_000))
+}
+
 fn report_on(dig: Dig, notes: Str) -> Text {
   report(Assembly.of(read_finds(dig.finds()), Notebook.read(notes).entries()))
 }

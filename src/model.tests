@@ -277,23 +277,30 @@ fn or_none(text: Str) -> Str {
 }
 
 // Returns the report, and whether it has a contradiction.
-pub fn Dig.report(self) -> (Text, Bool) {
+pub fn Dig.report(self, min_fragments: Int? = none) -> (Text, Bool) {
   (standing, strays) = @replay()
   groups = @connected(standing, [:joins])
   var vessels = "", unjoined = "", resemblances = "", contradictions = "", layers = ""
-  var spans = Map<List<Int>, List<Text>>()
+  var spans = Map<List<Int>, List<Text>>(), left_out = List<List<Int>>()
+  minimum = min_fragments else 0
   for at, group in groups {
     if group[0] != at { continue }
     faults = @faults(standing, group)
     title = "{name(group)}{mark(faults)}"
     line = "  {title}: {@details(group)}\n"
-    if group.size == 1 {
+    if group.size < minimum {
+      left_out.push(group)
+    } else if group.size == 1 {
       unjoined.add(line)
     } else {
       vessels.add("{line}    {group.map(member => label(member)).join(", ")}\n")
     }
 
-    if @layers(group).size > 1 { spans.get_or_insert(@layers(group), []).push(title) }
+    if group.size >= minimum and @layers(group).size > 1 {
+      spans.get_or_insert(@layers(group), []).push(title)
+    }
+
+    // Faults are listed even for a group that's left out, by rules 3 and 5 in NOTES.md.
     if faults.is_empty() { continue }
     contradictions.add("  {name(group)}\n    {faults.join("\n    ")}\n    was formed by\n")
     for note in cited(standing, :joins, group, group) { contradictions.add("      {note}\n") }
@@ -301,7 +308,7 @@ pub fn Dig.report(self) -> (Text, Bool) {
 
   for said in standing {
     (one, other) = (groups[said.left], groups[said.right])
-    if said.sign != :like or one == other { continue }
+    if said.sign != :like or one == other or max(one.size, other.size) < minimum { continue }
     objections = @objections(standing, one, other)
     title = "  {name(one)} may belong with {name(other)}, by {said.citation()}"
     resemblances.add("{title}{mark(objections)}\n")
@@ -320,13 +327,19 @@ pub fn Dig.report(self) -> (Text, Bool) {
     layers.add("  {listed_layers(span)}: {spans[span].join(", ")}\n")
   }
 
-  text = [
+  var text = [
     "Vessels\n{or_none(vessels)}",
     "Unjoined fragments\n{or_none(unjoined)}",
     "Resemblances between groups\n{or_none(resemblances)}",
     "Contradictions\n{or_none(contradictions)}",
     "Layers linked by joins\n{or_none(layers)}",
   ].join("\n")
+
+  if min_fragments is not none {
+    fragments = left_out.flat_map(group => group)
+    line = "groups {left_out.size}; fragments {fragments.size}; rim {decimal(@rim(fragments))}%"
+    text.add("\nLeft out\n  {if left_out.is_empty() { "none" } else { line }}\n")
+  }
 
   (text, not contradictions.is_empty())
 }
