@@ -50,6 +50,19 @@ report = run("vessels finds notes", pots + alike, 1)
 assert report.count("full rim, 200%") == len(alike) and groups_in(report) == bags
 assert report.count(" may belong with ") == 2 * len(alike)
 
+# A minimum that every bag reaches changes nothing, and one that none reaches leaves them all out.
+assert run("vessels --min-fragments 10 finds notes", pots + alike, 1) == report + "\nLeft out\n  none\n"
+report = run("vessels --min-fragments 11 finds notes", pots + alike, 0)
+assert report.count("\n  none\n") == 5
+assert report.endswith(f"\nLeft out\n  groups {len(bags)}; fragments {COUNT}; rim {COUNT * 10}%\n")
+
+# If only the first half of the bags are mended, those remain, with one resemblance to a stray sherd.
+half = len(bags) // 2
+report = run("vessels --min-fragments 2 finds notes", pots[:half] + alike, 1)
+assert groups_in(report) == bags[:half] and report.count(" may belong with ") == 2 * half
+strays = COUNT - 10 * half
+assert report.endswith(f"\nLeft out\n  groups {strays}; fragments {strays}; rim {strays * 10}%\n")
+
 # One chain joins everything, a note at a time and last fragment first.
 chain = [f"{a} + {b}" for a, b in zip(FRAGMENTS, FRAGMENTS[1:])][::-1]
 citations = [f"line {number}: {note}" for number, note in enumerate(chain, 1)]
@@ -58,6 +71,10 @@ assert f"vessel 1000.0 (flagged): rim {COUNT * 10}%" in report and groups_in(rep
 assert re.findall(r"([0-9.]+) has 10%", report) == FRAGMENTS
 assert re.findall(r"^      (.*)", report, re.M) == citations
 assert run("expand notes", chain, 0).splitlines() == citations
+
+# It's flagged with all its notes even if it's left out.
+report = run("vessels --min-fragments 1000000 finds notes", chain, 1)
+assert groups_in(report) == [] and re.findall(r"^      (.*)", report, re.M) == citations
 
 # One very long note takes it all back.
 retraction = "retract " + " + ".join(FRAGMENTS)
