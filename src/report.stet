@@ -75,6 +75,9 @@ fn vessel_lines(assembly: Assembly, minimum: Minimum) -> List<Text> {
       and lists(result[2 * at + 1], vessel, assembly.finds)
   }
 
+  // **It reads as in the full report,** since the minimum has no part in its heading.
+  claim every at, vessel in joined { result[2 * at] == heading(assembly, vessel) }
+
   var lines = List<Text>()
   for at, vessel in assembly.vessels {
     spec done = assembly.vessels[..at].filter(each => each.members.size >= max(2, minimum))
@@ -219,6 +222,8 @@ fn layer_lines(assembly: Assembly, minimum: Minimum) -> List<Text> {
 }
 
 fn left_out_lines(assembly: Assembly, minimum: Minimum) -> List<Text> {
+  claim result.is_empty() == every vessel in assembly.vessels { vessel.members.size >= minimum }
+
   small = left_out(assembly, minimum)
   if small.groups == 0 { return [] }
   ["groups {small.groups}; fragments {small.fragments}; rim {percent(small.rim)}"]

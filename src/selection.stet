@@ -1,8 +1,11 @@
 // Chooses what the report on vessels shows, given the fewest fragments that a group may have.
-import ./assembly { Assembly }
+part proofs/selection
+
+import ./assembly { Assembly, cannot_be_one_pot }
 import ./finds { Percent }
+import ./groups { is_tidy }
 import ./resemblance { Resemblance }
-import ./vessel { Vessel }
+import ./vessel { Vessel, are_disjoint }
 
 pub type Minimum = Int where 1 <= it <= 1_000_000
 
@@ -11,8 +14,20 @@ pub const no_minimum: Minimum = 1
 
 pub fn remains(vessel: Vessel, minimum: Minimum) -> Bool { vessel.members.size >= minimum }
 
+spec fn is_large(position: Size, vessels: [Vessel], minimum: Int) -> Bool {
+  vessels.get(position) is some(vessel) and vessel.members.size >= minimum
+}
+
+spec fn touches_large(resemblance: Resemblance, vessels: [Vessel], minimum: Int) -> Bool {
+  is_large(resemblance.left, vessels, minimum) or is_large(resemblance.right, vessels, minimum)
+}
+
 // One large group is enough, since a stray sherd may complete it.
 pub fn shown_resemblances(assembly: Assembly, minimum: Minimum) -> List<Resemblance> {
+  claim result
+    == assembly.resemblances.filter(each => touches_large(each, assembly.vessels, minimum))
+  claim if minimum == no_minimum { result == assembly.resemblances }
+
   assembly.resemblances.filter(each => {
     remains(assembly.vessels[each.left], minimum) or remains(assembly.vessels[each.right], minimum)
   })
@@ -20,6 +35,16 @@ pub fn shown_resemblances(assembly: Assembly, minimum: Minimum) -> List<Resembla
 
 // A flagged vessel counts however small it is, since SPEC.md has it always flagged.
 pub fn shows_contradiction(assembly: Assembly, minimum: Minimum) -> Bool {
+  claim result
+    == ((any vessel in assembly.vessels {
+      cannot_be_one_pot(vessel.members, assembly.finds, assembly.links)
+    })
+      or (any each in assembly.resemblances {
+        each.objections.size > 0 and touches_large(each, assembly.vessels, minimum)
+      })
+      or assembly.stray_retractions.size > 0)
+  claim if minimum == no_minimum { result == assembly.has_contradictions() }
+
   assembly.vessels.any(vessel => vessel.is_flagged())
     or shown_resemblances(assembly, minimum).any(each => each.is_contradicted())
     or not assembly.stray_retractions.is_empty()
@@ -28,6 +53,14 @@ pub fn shows_contradiction(assembly: Assembly, minimum: Minimum) -> Bool {
 pub data LeftOut { groups: Int, fragments: Int, rim: Percent }
 
 pub fn left_out(assembly: Assembly, minimum: Minimum) -> LeftOut {
+  // **Nothing is lost.** With the groups that remain, it adds up to the whole finds list.
+  spec large = assembly.vessels.filter(vessel => vessel.members.size >= minimum)
+  claim result.groups + large.size == assembly.vessels.size
+  claim result.fragments + large.sum(vessel => vessel.members.size) == assembly.finds.size
+  claim result.rim.units + large.sum(vessel => vessel.rim.units)
+    == assembly.finds.sum(find => find.rim.units)
+
+  proof groups_add_up(assembly)
   small = assembly.vessels.filter(vessel => not remains(vessel, minimum))
   LeftOut {
     groups: small.size,
