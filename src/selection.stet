@@ -5,7 +5,7 @@ import ./assembly { Assembly, cannot_be_one_pot }
 import ./finds { Percent }
 import ./groups { is_tidy }
 import ./resemblance { Resemblance }
-import ./vessel { Vessel, are_disjoint }
+import ./vessel { Vessel }
 
 pub type Minimum = Int where 1 <= it <= 1_000_000
 

@@ -31,12 +31,6 @@ proof fn sum_by_vessels(
     sum_by_positions(vessel.members, assembly.finds.size, of_fragment)
   }
 
-  prove every at in positions {
-    of_fragment(at) == assembly.vessels.sum(vessel => share(vessel.members, at, of_fragment(at)))
-  } by {
-    one_vessel_has(assembly.vessels, at, of_fragment(at))
-  }
-
   sum_by_rows_or_columns(
     assembly.vessels,
     positions,
@@ -49,20 +43,6 @@ proof fn sum_by_vessels(
 // What the fragment at this position adds to a group's sum.
 spec fn share(members: [Size], position: Int, amount: Int) -> Int {
   if members.any(member => member == position) { amount } else { 0 }
-}
-
-proof fn one_vessel_has(vessels: [Vessel], position: Int, amount: Int) {
-  require are_disjoint(vessels)
-  claim vessels.sum(vessel => share(vessel.members, position, amount))
-    == if vessels.any(vessel => vessel.members.any(member => member == position)) {
-      amount
-    } else {
-      0
-    }
-
-  if vessels.size > 0 {
-    one_vessel_has(vessels[..vessels.size - 1], position, amount)
-  }
 }
 
 proof fn sum_by_positions(members: [Size], count: Int, of_fragment: fn(Int) -> Int) {
@@ -82,13 +62,6 @@ proof fn sum_by_positions(members: [Size], count: Int, of_fragment: fn(Int) -> I
     )
   }
 
-  prove every at in range_list(0, count) {
-    share(members, at, of_fragment(at))
-      == members.sum(member => if at == member { of_fragment(at) } else { 0 })
-  } by {
-    sum_of_matches(members, at, of_fragment(at))
-  }
-
   sum_by_rows_or_columns(
     members,
     range_list(0, count),
@@ -96,9 +69,4 @@ proof fn sum_by_positions(members: [Size], count: Int, of_fragment: fn(Int) -> I
     member => of_fragment(member),
     at => share(members, at, of_fragment(at)),
   )
-}
-
-proof fn sum_of_matches(members: [Size], position: Int, amount: Int) {
-  claim members.sum(member => if position == member { amount } else { 0 })
-    == members.count(member => member == position) * amount
 }
