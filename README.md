@@ -44,6 +44,44 @@ It exits with 0 if all is well, and with 1 if the report has a contradiction. It
 the input has a mistake or main.foreign is missing (2), or if the readers disagree or the old one
 fails (3). 4 means that the output couldn't be written.
 
+## Leaving out the small groups
+`vessels --min-fragments N` leaves out each group that has fewer than N fragments, by its standing
+joins. N is a whole number from 1 to 1000000, and the option may come before or after the files.
+
+    tmp/main vessels --min-fragments 3 example/finds.csv example/notes.txt
+
+prints:
+
+    Vessels
+      vessel 1041.1: rim 32.5%; clay grey; layers 101, 104
+        1041.1, 1041.2, 1057.3
+
+    Unjoined fragments
+      none
+
+    Resemblances between groups
+      vessel 1041.1 may belong with fragment 1057.4, by line 1: 1057.3 ~ 1057.4
+
+    Contradictions
+      vessel 1102.1
+        has more than one full rim, 115%: 1102.1 has 60%, 1102.2 has 55%
+        was formed by
+          line 3: 1102.1 + 1102.2
+
+    Layers linked by joins
+      layers 101, 104: vessel 1041.1
+
+    Left out
+      groups 2; fragments 3; rim 115%
+
+- A resemblance is listed, with any contradiction, if at least one of its two groups remains.
+- A flagged vessel is under Contradictions however small it is, as 1102.1 is here. So is every
+  retraction of something that no earlier line says.
+- A small group counts under Left out even if it's named in one of those ways.
+
+The exit code is 1 if the printed report lists a contradiction. All the input is still checked, so a
+mistake about a small group is refused. A wrong N gives no report, and exit code 2.
+
 ## Counting pots
 A *chain* is two or more groups (vessels and unjoined fragments) that standing resemblances connect,
 directly or through others. It's *doubtful* if, taken whole, it has more than one full rim, more
@@ -134,11 +172,20 @@ memory.
 - Layers are linked exactly when one vessel has fragments from each.
 
 **The report of `vessels` shows them.**
-- Its first two sections name each fragment once, under its own group, and mark just the vessels
-  that are flagged.
-- Each flagged vessel is listed under Contradictions with every join that formed it and that join's
-  line. If it has more than one full rim, the report says so.
+- Its first two sections name each fragment of the groups that remain once, under its own group, and
+  mark just the vessels that are flagged. Without `--min-fragments`, every group remains.
+- Each flagged vessel, however small, is listed under Contradictions with every join that formed it
+  and that join's line. If it has more than one full rim, the report says so.
 - Once the report is printed, the exit code is 1 if it lists a contradiction, and otherwise 0.
+
+**`--min-fragments N` leaves out just the small groups.**
+- A group remains exactly when it has at least N fragments. It keeps its name, fragments, figures
+  and order.
+- The resemblances that are chosen are just those with a group that remains, and only vessels that
+  remain link layers. Turning those into lines is only tested.
+- The fragments and rim that are left out, with those that remain, add up to the whole finds list.
+  Left out ends the report just when the option is given, and says `none` just when every group
+  remains. Putting its figures into its line is only tested.
 
 **The pots keep the rules,** which src/rules.stet and the claims on `Census` state.
 - A chain is all the groups that standing resemblances connect, and every resemblance between two
@@ -169,8 +216,9 @@ converts its answers.
   vessels.
 - The lines that `pots` prints for chains and counts, with their figures and reasons, the order of
   chains and rows, and that no row is without a fragment.
-- What `expand` prints, the messages for mistakes, and exit codes 2 to 4.
+- Reading the command line, what `expand` prints, the messages for mistakes, and exit codes 2 to 4.
 
 The two readers are compared on generated and damaged notes. Both reports are compared whole with a
-plain model's, on generated digs and on four of 400 fragments. A script runs 100,000 fragments
+plain model's, on generated digs and on four of 400 fragments. So is the report under
+`--min-fragments`, on generated digs and on one of those four. A script runs 100,000 fragments
 through each command, which takes about two seconds, and reads every one of them back.

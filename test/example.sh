@@ -9,6 +9,11 @@ test "$code" = 1
 diff "$example/report.txt" report
 
 code=0
+"$PROGRAM" vessels --min-fragments 3 "$example/finds.csv" "$example/notes.txt" > larger || code=$?
+test "$code" = 1
+diff "$example/larger.txt" larger
+
+code=0
 "$PROGRAM" pots "$example/finds.csv" "$example/notes.txt" > pots || code=$?
 test "$code" = 1
 diff "$example/pots.txt" pots
