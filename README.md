@@ -147,60 +147,62 @@ will be saved as 1041.1. Write each layer and clay in full, and not as a ditto.
   own, such as a mistyped fragment.
 
 ## What's proved
-The proofs start where a line has been read as a note and a row as a find, and end at what `vessels`
-or `pots` prints. They cover runs that finish, so they don't rule out a crash or running out of
-memory.
+The proofs start once a line has been read as a note, and a row as a find. They cover the groups,
+pots and counts that are worked out from those. Printing them is only tested, apart from what's
+named below, so no printed rim, clay, layer or count is proved. The proofs don't rule out a crash,
+or running out of memory.
 
-**Nothing is lost on the way in.**
-- Each row below the header gives exactly one find, unless all its cells are blank, and no fragment
-  is there twice. Splitting the file into rows and cells is left to Stet's CSV library.
+**What has been read is used.**
+- Each row below the header gives exactly one find, unless it's blank, and no fragment is there
+  twice. This goes for the rows as Stet's CSV library splits them, so it doesn't prove that a stray
+  quote hides none.
 - Every statement of every note is taken into account, with the number of its line.
-- The finds list is refused only if it isn't CSV, its header or a row can't be read, or it lists a
-  fragment twice. Notes that both readers read alike are refused only for a line break other than LF
-  or CR LF, or for a standing statement about an unlisted fragment, or about a fragment and itself.
+- A finds list is refused only if it isn't CSV, its header or a row can't be read, or it lists a
+  fragment twice.
+- Notes that both readers accept, and read alike, are refused only for a line break other than LF or
+  CR LF, or for a standing statement about an unlisted fragment, or about a fragment and itself.
 
 **The groups keep the rules,** which src/rules.stet and the claims on `Assembly` state.
 - Every listed fragment is in exactly one group.
 - Two fragments share a group exactly when joins that haven't been retracted connect them. So
   resemblance never merges groups.
 - A group is flagged exactly when it has more than one full rim, mixes clays, or holds fragments
-  that can't share a pot. It carries all the joins that formed it, and no others.
+  that can't share a pot.
 - The groups and resemblances are the same as if a retracted join had never been noted.
-- Every resemblance between two groups is found. It's contradicted exactly when both have some rim
-  and together more than one, both have known clays and share none, or a note keeps them apart.
+- Every resemblance between two groups is found. It's a contradiction in just three cases: each
+  group has some rim, and together they have more than one; each has a known clay, and they share
+  none; or a `!` keeps them apart.
 - A retraction is a contradiction exactly when no earlier line says its statement.
 - Layers are linked exactly when one vessel has fragments from each.
 
-**The report of `vessels` shows them.**
-- Its first two sections name each fragment of the groups that remain once, under its own group, and
-  mark just the vessels that are flagged. Without `--min-fragments`, every group remains.
-- Each flagged vessel, however small, is listed under Contradictions with every join that formed it
-  and that join's line. If it has more than one full rim, the report says so.
+**`vessels` prints every fragment and every flag.**
+- Each fragment is named once, under its own group, in Vessels or Unjoined fragments, unless
+  `--min-fragments` leaves that group out. Just the flagged vessels are marked there.
+- Each flagged vessel, however small, is under Contradictions, with every join that formed it and
+  that join's line. If it has more than one full rim, the report says so.
 - Once the report is printed, the exit code is 1 if it lists a contradiction, and otherwise 0.
 
 **`--min-fragments N` leaves out just the small groups.**
-- A group remains exactly when it has at least N fragments. It keeps its name, fragments, figures
-  and order.
-- The resemblances that are chosen are just those with a group that remains, and only vessels that
-  remain link layers. Turning those into lines is only tested.
+- A group remains exactly when it has at least N fragments. Its name, fragments, figures and order
+  are as in the full report.
+- A resemblance is kept exactly when at least one of its groups remains. Only vessels that remain
+  link layers.
 - The fragments and rim that are left out, with those that remain, add up to the whole finds list.
-  Left out ends the report just when the option is given, and says `none` just when every group
-  remains. Putting its figures into its line is only tested.
+- The report ends with Left out exactly when the option is given. It says `none` exactly when every
+  group remains.
 
 **The pots keep the rules,** which src/rules.stet and the claims on `Census` state.
-- A chain is all the groups that standing resemblances connect, and every resemblance between two
-  groups is in one. It's doubtful exactly when, taken whole, it can't be one pot by its rim, its
-  clays or a `!`.
-- Two groups count as one pot exactly when they're in one chain that isn't doubtful. No group is
-  changed, or split between pots. A pot that couldn't exist is always a single flagged vessel.
-- Each count has every fragment, its rim and every pot exactly once, and adds up to the total. Each
-  is in the row for its layer and its pot's clay. A tie goes to the first layer in the pot's list,
-  whose order is only tested.
-- The chains, pots and counts are the same as if a statement that no longer stands had never been
-  noted.
-- `pots` prints its five sections whole, and its Contradictions are those of `vessels`. It then
-  exits with 1 if there's a doubtful chain or a contradiction, and otherwise 0. Turning the chains
-  and the counts into lines is only tested.
+- A chain is all the groups that standing resemblances connect, and no chain is missed. It's
+  doubtful exactly when, taken whole, it has more than one full rim, mixes clays, or holds fragments
+  that can't share a pot.
+- Two groups count as one pot exactly when they're in one chain that isn't doubtful. So resemblance
+  never makes a pot that couldn't exist. No group is changed, or split between pots.
+- Each count has every fragment, its rim and every pot exactly once, and adds up to the total.
+- A fragment counts in its own layer, and a pot in the known layer that has most of its fragments.
+  Both count under the pot's clay.
+- The chains, pots and counts are the same as if a retracted statement had never been noted.
+- `pots` prints the same Contradictions as `vessels` does without `--min-fragments`. It exits with 1
+  if there's a doubtful chain or a contradiction, and otherwise 0.
 
 ## What's checked on every run
 The new reader and the Python one have to expand every line in the same way. It's proved that
@@ -211,11 +213,13 @@ converts its answers.
 ## What's only tested
 - What one line of shorthand, the header or one row means, and which of those can't be read. That
   includes noticing ditto marks, odd line breaks, and a stray quote that runs rows together.
-- The rest of the report's wording: the figures, clays and layers that it prints, the reasons that
-  it gives, and its lines on resemblances, retractions and linked layers. So is the order of
-  vessels.
-- The lines that `pots` prints for chains and counts, with their figures and reasons, the order of
-  chains and rows, and that no row is without a fragment.
+- Every rim, clay, layer and count as it's printed, including those under Left out.
+- The reasons that are printed for a contradiction or a doubtful chain, apart from a vessel's having
+  more than one full rim.
+- That each resemblance, wrong retraction, set of linked layers, chain and row of a count gets its
+  line in the report, and what that line says.
+- That a count has no row without a fragment.
+- The order of vessels, chains, rows and layers, and so which layer gets a pot when two tie.
 - Reading the command line, what `expand` prints, the messages for mistakes, and exit codes 2 to 4.
 
 The two readers are compared on generated and damaged notes. Both reports are compared whole with a
