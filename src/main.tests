@@ -875,3 +875,29 @@ test "a mistake about a small group is still refused" with scenarios {
       == refused(2, ["notes line 4: 1130.9 isn't in the finds list"])
   })
 }
+
+fn expect_refusal(finds: Str, notes: Str, message: Str) {
+  scenarios.run(main, autostart: false, files: [("finds", finds), ("notes", notes)], () => {
+    expect run_command("{each("vessels", "pots")} finds notes") == refused(2, [message])
+  })
+}
+
+const line_break_on_line_2 =
+  "finds line 2: a cell has a line break, to be taken out, or else a stray quote or ditto mark"
+
+test "a description that lacks its closing quote can't hide a fragment" with scenarios {
+  finds = """
+    fragment,description,layer,clay,rim
+    1041.1,"rim sherd
+    sooted,101,grey,60
+    1041.2,wall 2",104,red,5
+    1041.3,rim sherd,101,,60
+    """
+
+  expect_refusal("{finds}\n", "1041.1 + .3\n", line_break_on_line_2)
+}
+
+test "a description of two lines is refused, as a spreadsheet saves it" with scenarios {
+  finds = "fragment,layer,clay,rim,description\r\n1041.1,101,grey,12.5,\"rim sherd\nsooted\"\r\n"
+  expect_refusal(finds, "", line_break_on_line_2)
+}
