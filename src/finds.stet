@@ -35,7 +35,21 @@ pub fn read_finds(text: Str) -> List<Find> {
   finds_in(rows) else fail refusal(text)
 }
 
+// The cells of each line that isn't blank, as CSV defines them for that line alone.
+spec fn filled_lines(lines: [Str]) -> List<List<List<u8>>> {
+  lines.map(line => csv.cells_of(line, ',')).filter(cells => not are_blank(cells))
+}
+
+spec fn are_blank(cells: [List<u8>]) -> Bool {
+  every cell in cells {
+    every c in utf8_chars(cell) { is_blank_char(c) }
+  }
+}
+
 fn filled_rows(text: Str) -> List<List<Text>> {
+  // **A row is one line,** and only blank lines are skipped. So no quote can hide a fragment.
+  claim if succeeds { csv.has_same_cells(result, filled_lines(text.lines())) }
+
   // **Only blank rows are skipped.**
   claim succeeds == (csv.rows(text, ',') returns _)
   claim if succeeds {

@@ -152,6 +152,25 @@ test "however the rows end, no fragment is lost without a word" {
   expect_refused_or_whole(written(sheet(each(0..5)), "{each(line_breaks())}"))
 }
 
+const line_break_mistake =
+  "a cell has a line break, to be taken out, or else a stray quote or ditto mark"
+
+test "a line break of any kind, in any cell, is refused on the line where its row starts" {
+  (c, ending) = (each(line_breaks()), each("\n", "\r\n"))
+  var cells: List<Text> = ["\"{c}\"", "\"{c}a\"", "\"a{c}\"", "\"a{c}{c}1.9,a,b,5,{c}\""]
+  if c != '\n' { cells.append(["{c} ", "a{c}b"]) }
+  for cell in cells {
+    for at in 0..25 {
+      var rows = sheet(0) + [["", "", "", "", ""]]
+      rows[at / 5][at % 5] = cell
+      text = written(rows, ending)
+      messages = mistakes_in(text)
+      expect (text, messages.size) == (text, 1)
+      expect messages[0].starts_with("finds line {at / 5 + 1}: {line_break_mistake}")
+    }
+  }
+}
+
 test "a description may name other fragments, in any column" {
   note = each("joins 1.2, 1.3,\n1.4, 1.5", "wall in mm:\n4.5, 5.5\nworn", "1.2, 1.3, 1.4, 1.5, 1.6")
   expect read_finds(written(sheet(each(0..5), "\"{note}\""))) == read_finds(written(sheet(0)))
