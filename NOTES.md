@@ -22,6 +22,8 @@
    full report. Without the option, nothing is left out and there's no Left out section.
 10. The fragments and rim of the remaining groups, with those under Left out, add up to the whole
     finds list.
+11. If there's a report, each line below the header whose cells aren't all blank is exactly one
+    fragment.
 
 ## Other rules
 - Exactly one full rim isn't flagged. A share has at most two decimals, and is never rounded.
@@ -39,8 +41,8 @@
 - A layer or a clay that has a quotation mark or a comma, and no letter or digit, is refused as a
   ditto mark. So is a bare `"` in any column, since to CSV two of them quote the rows between.
   A bare `""` is CSV's blank cell, and is read as one.
-- A cell may have several lines, but a row is refused if two of its lines look like rows, since a
-  stray quote would hide them. Such a line has a fragment's number between commas, and enough cells.
+- The line breaks that a cell can't have are LF, CR, VT, FF, U+0085, U+2028 and U+2029. One is
+  refused even in a row that's otherwise blank. A quote that's never closed gets the same message.
 - Clays and layers are compared as they're spelled, including case, apart from spaces and invisible
   characters around them, and how an accent is encoded. An unknown clay conflicts with none.
 - A resemblance between two groups is a contradiction if both have some rim and together they have

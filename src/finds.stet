@@ -1,7 +1,7 @@
 // The finds list, a CSV file that gives each fragment's layer, clay and share of a rim.
 import csv
 import unicode
-import ./line_breaks { first_line_break, is_line_break }
+import ./line_breaks { first_line_break, odd_break_message }
 import ./note { Fragment }
 import ./refusal { Refusal }
 import ./shorthand
@@ -17,6 +17,10 @@ pub data Find { fragment: Fragment, layer: Text?, clay: Text?, rim: RimShare }
 data BadRow { why: Text }
 
 const columns: List<Text> = ["fragment", "layer", "clay", "rim"]
+
+// The file can't tell these apart.
+const line_break_mistake =
+  "a cell has a line break, to be taken out, or else a stray quote or ditto mark"
 
 // Lowest fragment first, so no fragment is there twice.
 pub spec fn are_in_order(finds: [Find]) -> Bool {
@@ -49,16 +53,34 @@ spec fn are_blank(cells: [List<u8>]) -> Bool {
 fn filled_rows(text: Str) -> List<List<Text>> {
   // **A row is one line,** and only blank lines are skipped. So no quote can hide a fragment.
   claim if succeeds { csv.has_same_cells(result, filled_lines(text.lines())) }
+  claim succeeds == every line in text.lines() { cells_in(line) returns _ }
 
-  // **Only blank rows are skipped.**
-  claim succeeds == (csv.rows(text, ',') returns _)
-  claim if succeeds {
-    result == csv.rows(text, ',').filter(row => not every cell in row { cell.is_blank() })
+  lines = text.lines()
+  var rows = List<List<Text>>()
+  for at, line in lines {
+    invariant csv.has_same_cells(rows, filled_lines(lines[..at]))
+
+    row = cells_in(line)
+    prove is_filled(row) != are_blank(csv.cells_of(line, ','))
+    if is_filled(row) { rows.push(row) }
   }
 
-  var rows = csv.rows(text, ',')
-  rows.retain(row => is_filled(row))
   rows
+}
+
+// Each line is read alone. In a whole file a stray quote is valid CSV if any later cell happens to
+// close it, and the rows between would pass for one cell.
+fn cells_in(line: Str) -> List<Text> {
+  if first_line_break(line) is some(c) {
+    fail BadRow { why: "{line_break_mistake} ({odd_break_message(c)})" }
+  }
+
+  var reader = csv.reader_with_blank_lines(line, ',')
+  _ = reader.next() catch csv.ParseError { kind: :unclosed_quote, .. } {
+    fail BadRow { why: line_break_mistake }
+  }
+
+  reader.row
 }
 
 // The first row is the header. Returns none if the list has a mistake.
@@ -122,43 +144,50 @@ fn find_in(names: [Text], row: [Text]) -> Find? {
 }
 
 // Reads a list that has mistakes again, to say which lines they're on.
-fn refusal(text: Str) -> Refusal {
-  var messages = List<Text>()
-  add_mistakes(text, edit messages) catch e {
-    messages.push("finds line {e.line}: {e.kind.message()}")
+fn refusal(text: Str) -> Refusal { Refusal { cause: :bad_input, messages: mistakes(text) } }
+
+fn mistakes(text: Str) -> List<Text> {
+  var messages = List<Text>(), names = List<Text>(), first_lines = Map<Fragment, Int>()
+  for (number, line) in row_starts(text) {
+    {
+      row = cells_in(line)
+      if not is_filled(row) { continue }
+      if names.is_empty() {
+        if not header_mistakes(row).is_empty() { return header_mistakes(row) }
+        names = column_names(row)
+        continue
+      }
+
+      fragment = read_row(names, row).fragment
+      if first_lines.get(fragment) is some(first) {
+        fail BadRow { why: "{fragment} is already on line {first}" }
+      }
+
+      first_lines[fragment] = number
+    } catch e {
+      match e {
+        BadRow(bad) => messages.push("finds line {number}: {bad.why}")
+        csv.ParseError(error) => return messages + ["finds line {number}: {error.kind.message()}"]
+      }
+
+      // No row can be judged without a header.
+      if names.is_empty() { return messages }
+    }
   }
 
-  Refusal { cause: :bad_input, messages }
+  if names.is_empty() { header_mistakes([]) } else { messages }
 }
 
-fn add_mistakes(text: Str, edit messages: List<Text>) {
-  var rows = csv.reader(text, ','), first_lines = Map<Fragment, Int>()
-  header: List<Text> = if next_filled(edit rows) { rows.row } else { [] }
-  messages.append(header_mistakes(header))
-  if not messages.is_empty() { return }
-
-  names = column_names(header)
-  while next_filled(edit rows) {
-    find = read_row(names, rows.row) catch e {
-      messages.push("finds line {rows.line}: {e.why}")
-      continue
-    }
-
-    if first_lines.get(find.fragment) is some(line) {
-      messages.push("finds line {rows.line}: {find.fragment} is already on line {line}")
-    } else {
-      first_lines[find.fragment] = rows.line
-    }
-  }
-}
-
-// Moves to the next row that isn't blank, and returns whether there was one.
-fn next_filled(edit rows: csv.Reader) -> Bool {
-  while rows.next() {
-    if is_filled(rows.row) { return true }
+// Numbers the lines, and leaves out those that begin inside a quote. They're the rest of a row
+// that's refused on its first line.
+fn row_starts(text: Str) -> List<(Int, Str)> {
+  var starts = List<(Int, Str)>(), quotes = 0
+  for at, line in text.lines() {
+    if quotes % 2 == 0 { starts.push((at + 1, line)) }
+    quotes += line.count(`"`)
   }
 
-  false
+  starts
 }
 
 fn is_filled(row: [Text]) -> Bool { row.any(cell => not cell.is_blank()) }
@@ -166,10 +195,6 @@ fn is_filled(row: [Text]) -> Bool { row.any(cell => not cell.is_blank()) }
 fn column_names(header: [Text]) -> List<Text> { header.map(name => as_seen(name).lower_ascii()) }
 
 fn header_mistakes(header: [Text]) -> List<Text> {
-  if runs_on(header, lines => lines[1..].any(line => looks_like_a_row(line, columns.size))) {
-    return ["the header of the finds list runs on into the rows below it"]
-  }
-
   names = column_names(header)
   columns.filter_map(column => match names.count(name => name == column) {
     0 => some("the finds list has no column named {column}")
@@ -181,14 +206,6 @@ fn header_mistakes(header: [Text]) -> List<Text> {
 fn read_row(names: [Text], row: [Text]) -> Find {
   if row.size != names.size {
     fail BadRow { why: "{csv.ErrorKind.wrong_cell_count.message()}" }
-  }
-
-  if row.any(cell => is_between_ditto_marks(cell, names.size)) {
-    fail BadRow { why: `a ditto mark (") would hide the rows after it, so write the cell in full` }
-  }
-
-  if runs_on(row, lines => lines.count(line => looks_like_a_row(line, names.size)) > 1) {
-    fail BadRow { why: "this row runs on into the rows below it, so look for a stray quote" }
   }
 
   fragment = shorthand.read_fragment(cell(names, row, "fragment") else "")
@@ -220,35 +237,6 @@ fn is_quote_like(c: Char) -> Bool {
     or c is '\u{2039}' | '\u{203a}' | '\u{2e42}' | '\u{3003}' | '\u{300c}'..='\u{300f}'
     or c is '\u{301d}'..='\u{301f}' | '\u{fe41}'..='\u{fe44}'
     or c is '\u{ff02}' | '\u{ff07}' | '\u{ff62}' | '\u{ff63}'
-}
-
-// Two ditto marks in one column are valid CSV. They quote the end of one row and the start of a
-// later one as a single cell, and the later row's find would vanish.
-fn is_between_ditto_marks(cell: Str, column_count: Size) -> Bool {
-  cell.has('\n')
-    and cell.count(",") >= column_count - 1
-    and cell.first_bytes(1) is "," | "\r" | "\n"
-    and cell.last_bytes(1) is "," | "\n"
-}
-
-// A stray quote is valid CSV if any later cell happens to close it, and the rows between then pass
-// for one description. So this asks, of each cell that has several lines, whether `is_rows` holds
-// of the lines that the row would be without that cell's quotes.
-fn runs_on(row: [Text], is_rows: fn([Text]) -> Bool) -> Bool {
-  for at, cell in row {
-    if first_line_break(cell) is none { continue }
-    var lines: List<Text> = unicode.split_where(cell, is_line_break).map(line => copy line)
-    lines[0] = (row[..at] + [lines[0]]).join(",")
-    for later in row[at + 1..] { lines[lines.size - 1].add(",{later}") }
-    if is_rows(lines) { return true }
-  }
-
-  false
-}
-
-fn looks_like_a_row(line: Str, column_count: Size) -> Bool {
-  line.count(",") >= column_count - 1
-    and line.split(',').any(cell => shorthand.read_fragment(as_seen(cell)) is not none)
 }
 
 fn read_rim(text: Str) -> RimShare? { RimShare.of(try Percent.read(text)) }

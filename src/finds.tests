@@ -1,6 +1,7 @@
 import ./characters { chars_with, line_breaks }
 
 const header = "fragment,layer,clay,rim\n"
+const line_break = "a cell has a line break, to be taken out, or else a stray quote or ditto mark"
 
 fn mistakes_in(text: Str) -> List<Text> {
   _ = read_finds(text) catch refusal { return refusal.messages }
@@ -48,8 +49,7 @@ test "ditto marks can't hide a row" {
     ["trench,fragment,layer,clay,rim", `",1.1,a,b,5`, `",1.2,a,b,5`],
   )
 
-  expect mistakes_in(lines.join(each("\n", "\r\n")))
-    == [`finds line 2: a ditto mark (") would hide the rows after it, so write the cell in full`]
+  expect mistakes_in(lines.join(each("\n", "\r\n"))) == ["finds line 2: {line_break}"]
 }
 
 test "a ditto mark that a spreadsheet saved isn't taken for a clay" {
@@ -79,7 +79,9 @@ test "no way of writing a ditto mark names a layer or a clay" {
 }
 
 test "what can't be seen at the ends of a cell changes nothing" {
+  breaks = line_breaks()
   for c in chars_with("White_Space") + chars_with("Default_Ignorable_Code_Point") {
+    if breaks.has(c) { continue }
     rows = sheet(0, note: "") + [["1.4", "", "", "", ""]]
     padded = rows.map(row => row.map(cell => "\"{c}{cell}{c}\""))
     expect (c, mistakes_in(written(padded))) == (c, [])
@@ -101,16 +103,14 @@ test "a name may have quotes in it, or be a sign" {
 
 test "a stray quote can't hide the rows up to an inch mark" {
   rows = `1.1,a,b,60,"worn, burnt` + "\n1.2,a,b,60,\n" + `1.3,a,b,5,wall 2"`
-  expect mistakes_in("fragment,layer,clay,rim,note\n{rows}")
-    == ["finds line 2: this row runs on into the rows below it, so look for a stray quote"]
+  expect mistakes_in("fragment,layer,clay,rim,note\n{rows}") == ["finds line 2: {line_break}"]
   expect mistakes_in("fragment,layer,clay,rim,\"note\n1.3,a,b,5,wall 2\"\n1.4,a,b,5,")
-    == ["the header of the finds list runs on into the rows below it"]
+    == ["finds line 1: {line_break}"]
 }
 
 test "a stray quote can't hide a row that has a description of several lines" {
   rows = "1.3,\"a,b,,5\n1.4,a\",b,\"worn\nburnt\",5"
-  expect mistakes_in("fragment,layer,clay,note,rim\n{rows}")
-    == ["finds line 2: this row runs on into the rows below it, so look for a stray quote"]
+  expect mistakes_in("fragment,layer,clay,note,rim\n{rows}") == ["finds line 2: {line_break}"]
 }
 
 // A header and three rows. `shift` moves that many columns from the right to the left.
@@ -152,9 +152,6 @@ test "however the rows end, no fragment is lost without a word" {
   expect_refused_or_whole(written(sheet(each(0..5)), "{each(line_breaks())}"))
 }
 
-const line_break_mistake =
-  "a cell has a line break, to be taken out, or else a stray quote or ditto mark"
-
 test "a line break of any kind, in any cell, is refused on the line where its row starts" {
   (c, ending) = (each(line_breaks()), each("\n", "\r\n"))
   var cells: List<Text> = ["\"{c}\"", "\"{c}a\"", "\"a{c}\"", "\"a{c}{c}1.9,a,b,5,{c}\""]
@@ -166,19 +163,42 @@ test "a line break of any kind, in any cell, is refused on the line where its ro
       text = written(rows, ending)
       messages = mistakes_in(text)
       expect (text, messages.size) == (text, 1)
-      expect messages[0].starts_with("finds line {at / 5 + 1}: {line_break_mistake}")
+      expect messages[0].starts_with("finds line {at / 5 + 1}: {line_break}")
     }
   }
 }
 
 test "a description may name other fragments, in any column" {
-  note = each("joins 1.2, 1.3,\n1.4, 1.5", "wall in mm:\n4.5, 5.5\nworn", "1.2, 1.3, 1.4, 1.5, 1.6")
+  note = each("joins 1.2, 1.3, 1.4, 1.5", "wall in mm: 4.5, 5.5", "1.2, 1.3, 1.4, 1.5, 1.6")
   expect read_finds(written(sheet(each(0..5), "\"{note}\""))) == read_finds(written(sheet(0)))
 }
 
-test "a description may have several lines" {
-  note = each("worn,\nburnt, pitted, thin, flaking,\n", "\nworn\n", ",,,,")
+test "a description may have any number of commas" {
+  note = each("worn, burnt, pitted, thin, flaking,", ",,,,")
   expect read_finds("fragment,layer,clay,rim,note\n1.1,a,b,5,\"{note}\"").size == 1
+}
+
+test "each description of several lines is refused once, whatever it says" {
+  note = each(
+    "joins 1.2, 1.3,\n1.4, 1.5",
+    "wall in mm:\n4.5, 5.5\nworn",
+    "worn,\nburnt, pitted, thin, flaking,\n",
+    "\nworn\n",
+    "2\"\" thick\n3\"\" wide",
+  )
+
+  expect mistakes_in(written(sheet(each(0..5), "\"{note}\"")))
+    == [0, 1, 2].map(row => "finds line {2 + row * (note.count("\n") + 1)}: {line_break}")
+}
+
+test "a quote that's never closed is refused on the line where it opens" {
+  expect mistakes_in("{header}1.1,\"a,b,5{each("", "\n", "\n1.2,a,b,5\n")}")
+    == ["finds line 2: {line_break}"]
+}
+
+test "a line break that may not show is named" {
+  expect mistakes_in(written(sheet(0), "\r"))
+    == ["finds line 1: {line_break} (a line has to end with LF or CR LF, and not CR alone)"]
 }
 
 test "a share of rim is never rounded or clamped" {
@@ -196,11 +216,15 @@ test "every bad row is reported" {
 }
 
 test "mistakes have their own lines, after a row of the wrong size and up to a stray quote" {
-  expect mistakes_in("\n{header}1.1,a,b,0,0\n1.2,\"a\nb\",c,0\n,\n1.2,a,b,0\n1.3,3\",b,0\n") == [
-    "finds line 3: {csv.ErrorKind.wrong_cell_count.message()}",
-    "finds line 7: 1.2 is already on line 4",
-    "finds line 8: {csv.ErrorKind.bare_quote.message()}",
-  ]
+  expect mistakes_in(
+    "\n{header}1.1,a,b,0,0\n1.2,\"a\nb\",c,0\n,\n1.2,a,b,0\n1.2,a,b,0\n1.3,3\",b,0\n"
+  )
+    == [
+      "finds line 3: {csv.ErrorKind.wrong_cell_count.message()}",
+      "finds line 4: {line_break}",
+      "finds line 8: 1.2 is already on line 7",
+      "finds line 9: {csv.ErrorKind.bare_quote.message()}",
+    ]
 }
 
 type Column = fragment | layer | clay | rim | weight
@@ -259,4 +283,25 @@ test "a list is refused just when it has bad rows, and names them" (rows: List<(
   } else {
     expect mistakes_in(text).map(message => copy message.cut(':').0) == bad_lines
   }
+}
+
+table Scrap | text: Str {
+  quote     | `"`
+  comma     | ","
+  word      | "a"
+  line_feed | "\n"
+  cr        | "\r"
+  form_feed | "\u{c}"
+  mark      | "\u{feff}"
+}
+
+test "however it's damaged, a list is refused just when a mistake can be named" (
+  shift: u8,
+  slips: List<(u8, Scrap)>,
+) {
+  var pieces = written(sheet(shift % 5)).char_list().map(c => "{c}")
+  for (at, scrap) in slips.first_items(4) { pieces[at % pieces.size].insert(0, scrap.text) }
+  text = pieces.join("")
+  finds = some(read_finds(text)) catch _ { none }
+  expect (text, mistakes(text).is_empty()) == (text, finds is not none)
 }

@@ -1,5 +1,5 @@
 // A file of notes, one on each line, which both readers have read in the same way.
-import ./line_breaks { first_line_break }
+import ./line_breaks { first_line_break, odd_break_message }
 import ./note { Note }
 import ./old_notes { OldNotes }
 import ./refusal { Refusal, refuse_if_any }
@@ -48,9 +48,7 @@ pub fn Notebook.read(text: Str) -> Notebook {
 fn refuse_odd_breaks(lines: [Str]) {
   for at, line in lines {
     c = first_line_break(line) else continue
-    name: Text = if c == '\r' { "CR alone" } else { "U+{Int(c).hex(4).upper_ascii()}" }
-    message: Text = "notes line {at + 1}: a line has to end with LF or CR LF, and not {name}"
-    fail Refusal { cause: :bad_input, messages: [message] }
+    fail Refusal { cause: :bad_input, messages: ["notes line {at + 1}: {odd_break_message(c)}"] }
   }
 }
 

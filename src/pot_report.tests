@@ -85,13 +85,13 @@ test "no name can pass for a mixed or unknown row, or forge one" {
     "2.2,,b,",
     "3.1,,no known clay,",
     "4.1,no known layer,mixed clays,",
-    "5.1,,\"z\ntotal\",",
+    "5.1,,z\x1bEtotal,",
   ]
 
   expect lines_under("Count by layer", finds, ["2.1 + .2"]) == [
     "layer no known layer, clay mixed clays: fragments 1; rim 0%; pots 1",
     "no known layer, clay no known clay: fragments 1; rim 0%; pots 1",
-    "no known layer, clay z\u{fffd}total: fragments 1; rim 0%; pots 1",
+    "no known layer, clay z\u{fffd}Etotal: fragments 1; rim 0%; pots 1",
     "no known layer, mixed clays: fragments 2; rim 0%; pots 1",
     "no known layer, no known clay: fragments 1; rim 0%; pots 1",
   ]

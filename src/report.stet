@@ -50,7 +50,7 @@ pub spec fn printed(title: Str, lines: [Text]) -> [u8] {
   "{title}\n".bytes + lines.flat_map(line => "  {printf.replace_control_chars(line)}\n".bytes)
 }
 
-// A clay or a layer can have any name, even one with a line break, so each line is made safe.
+// A clay's or a layer's name may have control characters, so each line is made safe.
 pub fn section(title: Str, lines: [Text]) -> Text {
   claim result.bytes == printed(title, lines)
 

@@ -39,8 +39,8 @@ test "a mistyped join can be retracted" {
 }
 
 test "a name can't forge a line of the report" {
-  expect lines_under("Unjoined", ["1.1,\"a\nb\",\x1b[2J,100"], [])
-    == ["fragment 1.1: rim 100%; clay \u{fffd}[2J; layer a\u{fffd}b"]
+  expect lines_under("Unjoined", ["1.1,a\x1bEb,\x1b[2J,100"], [])
+    == ["fragment 1.1: rim 100%; clay \u{fffd}[2J; layer a\u{fffd}Eb"]
 }
 
 test "exactly one rim is fine, and the least bit more is flagged with its joins" {
