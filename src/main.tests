@@ -901,3 +901,49 @@ test "a description of two lines is refused, as a spreadsheet saves it" with sce
   finds = "fragment,layer,clay,rim,description\r\n1041.1,101,grey,12.5,\"rim sherd\nsooted\"\r\n"
   expect_refusal(finds, "", line_break_on_line_2)
 }
+
+test "two dittos and a trailing comma can't shift a row" with scenarios {
+  finds = """
+    fragment,trench,area,layer,clay,rim
+    1041.1,A,north,101,,60
+    1041.2,",",101,grey,60,
+    """
+
+  expect_refusal(
+    "{finds}\n",
+    "1041.1 + .2\n",
+    "finds line 3: a cell begins with a comma, which is taken for a ditto mark, so write it in full",
+  )
+}
+
+test "a cell may have commas and quotes elsewhere, or be a bare pair of quotes" with scenarios {
+  finds = [
+    "fragment,description,layer,clay,rim",
+    `1041.1,"rim sherd, sooted,",101,grey,60`,
+    `1041.2,"wall 2"", like 1041.1, 1041.3, 4.5, 5.5",104,red,5`,
+    `1041.3,"",101,"",60`,
+  ].join("\n")
+
+  vessels = """
+    Vessels
+      vessel 1041.1 (flagged): rim 120%; clay grey; layer 101
+        1041.1, 1041.3
+
+    Unjoined fragments
+      fragment 1041.2: rim 5%; clay red; layer 104
+
+    Resemblances between groups
+      none
+
+    Contradictions
+      vessel 1041.1
+        has more than one full rim, 120%: 1041.1 has 60%, 1041.3 has 60%
+        was formed by
+          line 1: 1041.1 + 1041.3
+
+    Layers linked by joins
+      none
+    """
+
+  expect_report("vessels", finds, "1041.1 + .3", 1, vessels)
+}
