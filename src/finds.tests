@@ -3,6 +3,9 @@ import ./characters { chars_with, line_breaks }
 const header = "fragment,layer,clay,rim\n"
 const line_break = "a cell has a line break, to be taken out, or else a stray quote or ditto mark"
 
+const leading_comma =
+  "a cell begins with a comma, which is taken for a ditto mark, so write it in full"
+
 fn mistakes_in(text: Str) -> List<Text> {
   _ = read_finds(text) catch refusal { return refusal.messages }
   []
@@ -50,6 +53,42 @@ test "ditto marks can't hide a row" {
   )
 
   expect mistakes_in(lines.join(each("\n", "\r\n"))) == ["finds line 2: {line_break}"]
+}
+
+test "whichever cells of a row are bare dittos, and however long it is, it's refused" {
+  (shift, ditto, line) = (each(0..7), each(`"`, `" `), each(1, 2))
+  for chosen in 1..(1 << 7) {
+    for extra in 0..7 {
+      // Numbers pass for a name or a rim, so nothing else gives a shifted row away.
+      var rows: List<List<Text>> = [
+        ["fragment", "trench", "area", "layer", "clay", "rim", "note"],
+        ["1.1", "2", "3", "4", "5", "6", "7"],
+      ]
+
+      for at in 0..7 {
+        if (chosen >> at) % 2 == 1 { rows[line - 1][at] = ditto }
+      }
+
+      rows = rows.map(row => row[shift..] + row[..shift])
+      rows[line - 1].grow_by(extra, "")
+      text = written(rows)
+      messages = mistakes_in(text)
+      expect (text, messages.size) == (text, 1)
+      expect messages[0].starts_with("finds line {line}: ")
+
+      // A space after a closing quote isn't CSV, and has a message of its own.
+      if ditto == `"` { expect messages[0].contains("ditto mark") }
+    }
+  }
+}
+
+test "a cell that begins with a comma is refused in any column, whatever spaces come first" {
+  space = each("", " ", "  ", "\t", "\u{a0}", "\u{200b}")
+  for at in 0..25 {
+    var rows = sheet(0) + [["", "", "", "", ""]]
+    rows[at / 5][at % 5] = "\"{space},{rows[at / 5][at % 5]}\""
+    expect mistakes_in(written(rows)) == ["finds line {at / 5 + 1}: {leading_comma}"]
+  }
 }
 
 test "a ditto mark that a spreadsheet saved isn't taken for a clay" {
