@@ -39,8 +39,9 @@
 - A fragment that's in the finds list twice is refused, and so is one of its four columns that's
   there twice. Other columns are ignored, and so are rows whose cells are all blank.
 - A layer or a clay that has a quotation mark or a comma, and no letter or digit, is refused as a
-  ditto mark. So is a bare `"` in any column, since to CSV two of them quote the rows between.
-  A bare `""` is CSV's blank cell, and is read as one.
+  ditto mark.
+- A cell that begins with a comma is refused in the header too, and after any space or invisible
+  character.
 - The line breaks that a cell can't have are LF, CR, VT, FF, U+0085, U+2028 and U+2029. One is
   refused even in a row that's otherwise blank. A quote that's never closed gets the same message.
 - Clays and layers are compared as they're spelled, including case, apart from spaces and invisible

@@ -80,6 +80,13 @@ fn cells_in(line: Str) -> List<Text> {
     fail BadRow { why: line_break_mistake }
   }
 
+  // Two bare ditto marks quote the commas between them, and shift the rest of the row.
+  if reader.row.any(cell => trimmed(cell).starts_with(",")) {
+    fail BadRow {
+      why: "a cell begins with a comma, which is taken for a ditto mark, so write it in full",
+    }
+  }
+
   reader.row
 }
 
@@ -249,6 +256,8 @@ fn cell(names: [Text], row: [Text], column: Str) -> Text? {
 }
 
 // Pasted text may have invisible characters around it, or an accent apart from its letter.
-fn as_seen(cell: Str) -> Text {
-  unicode.nfc(unicode.trim_where(cell, c => c.is_space() or unicode.is_default_ignorable(c)))
+fn as_seen(cell: Str) -> Text { unicode.nfc(trimmed(cell)) }
+
+fn trimmed(cell: Str) -> Str {
+  unicode.trim_where(cell, c => c.is_space() or unicode.is_default_ignorable(c))
 }

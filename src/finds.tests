@@ -107,12 +107,13 @@ fn saved(layer: Str, clay: Str) -> Text {
 test "no way of writing a ditto mark names a layer or a clay" {
   for mark in chars_with("Quotation_Mark") + ['\u{3003}', '′', '\u{2033}', ','] {
     for ditto in ["{mark}", "{mark}{mark}", " {mark} {mark}", "-{mark}-", "— {mark} —"] {
+      whys = ["layer", "clay"].map(column => {
+        if ditto.trim().starts_with(",") { return copy leading_comma }
+        "the {column} is a ditto mark, so write it in full"
+      })
+
       expect (ditto, mistakes_in(saved(ditto, "grey")), mistakes_in(saved("9", ditto)))
-        == (
-          ditto,
-          ["finds line 2: the layer is a ditto mark, so write it in full"],
-          ["finds line 2: the clay is a ditto mark, so write it in full"],
-        )
+        == (ditto, ["finds line 2: {whys[0]}"], ["finds line 2: {whys[1]}"])
     }
   }
 }
@@ -213,7 +214,7 @@ test "a description may name other fragments, in any column" {
 }
 
 test "a description may have any number of commas" {
-  note = each("worn, burnt, pitted, thin, flaking,", ",,,,")
+  note = each("worn, burnt, pitted, thin, flaking,", "-,,,,")
   expect read_finds("fragment,layer,clay,rim,note\n1.1,a,b,5,\"{note}\"").size == 1
 }
 
