@@ -947,3 +947,65 @@ test "a cell may have commas and quotes elsewhere, or be a bare pair of quotes" 
 
   expect_report("vessels", finds, "1041.1 + .3", 1, vessels)
 }
+
+const unknown_names = """
+  fragment,layer,clay,rim
+  1.1,9,grey,20
+  1.2,unknown,Unknown,10
+  1.3,UNKNOWN,,
+  2.1, unknown ,unknown,5
+  3.1,u/s,unknown ware,
+  4.1,,,
+  """
+
+test "the word unknown mixes no clays and links no layers" with scenarios {
+  vessels = """
+    Vessels
+      vessel 1.1: rim 30%; clay grey; layer 9
+        1.1, 1.2, 1.3
+
+    Unjoined fragments
+      fragment 2.1: rim 5%; clay unknown; layer unknown
+      fragment 3.1: rim 0%; clay unknown ware; layer u/s
+      fragment 4.1: rim 0%; clay unknown; layer unknown
+
+    Resemblances between groups
+      vessel 1.1 may belong with fragment 2.1, by line 1: 1.3 ~ 2.1
+
+    Contradictions
+      none
+
+    Layers linked by joins
+      none
+    """
+
+  expect_report("vessels", unknown_names, "1.1 + .2 + .3 ~ 2.1", 0, vessels)
+}
+
+test "the word unknown is counted as a blank is" with scenarios {
+  pots = """
+    Probable pots
+      pot 1.1: rim 35%; clay grey; layer 9
+        vessel 1.1, fragment 2.1
+
+    Doubtful chains
+      none
+
+    Contradictions
+      none
+
+    Count by layer
+      layer 9, clay grey: fragments 1; rim 20%; pots 1
+      layer u/s, clay unknown ware: fragments 1; rim 0%; pots 1
+      no known layer, clay grey: fragments 3; rim 15%; pots 0
+      no known layer, no known clay: fragments 1; rim 0%; pots 1
+
+    Count by clay
+      clay grey: fragments 4; rim 35%; pots 1
+      clay unknown ware: fragments 1; rim 0%; pots 1
+      no known clay: fragments 1; rim 0%; pots 1
+      total: fragments 6; rim 35%; pots 3
+    """
+
+  expect_report("pots", unknown_names, "1.1 + .2 + .3 ~ 2.1", 0, pots)
+}
