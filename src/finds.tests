@@ -141,6 +141,23 @@ test "a name may have quotes in it, or be a sign" {
   expect read_finds(saved(name, name)).map(find => (find.layer, find.clay)) == [(name, name)]
 }
 
+test "the word unknown is a blank, with any spaces around it" {
+  word = each(" unknown ", "\u{a0}Unknown\u{200b}")
+  expect read_finds(saved(word, word)) == read_finds(saved("", ""))
+}
+
+test "anything more or less than the word unknown is a name" {
+  name = each("unknown ware", "unknown?", "clay unknown", "unknow", "un known", "u/s", "?")
+  expect read_finds(saved(name, name)).map(find => (find.layer, find.clay)) == [(name, name)]
+}
+
+test "the word unknown isn't a share of rim, and doesn't leave a row blank" {
+  expect mistakes_in("{header}1.1,a,b,unknown\n,unknown,unknown,\n") == [
+    "finds line 2: rim has to be a percentage from 0 to 100, with at most two decimals",
+    "finds line 3: expected a fragment, such as 1041.3",
+  ]
+}
+
 test "a stray quote can't hide the rows up to an inch mark" {
   rows = `1.1,a,b,60,"worn, burnt` + "\n1.2,a,b,60,\n" + `1.3,a,b,5,wall 2"`
   expect mistakes_in("fragment,layer,clay,rim,note\n{rows}") == ["finds line 2: {line_break}"]

@@ -22,7 +22,10 @@ pub table Layer | text: Str {
   topsoil       | "topsoil"
 }
 
-pub data Sherd { layer: Layer?, clay: Clay?, rim: Rim }
+// How a layer or clay that isn't known is written. Each bit of `capitals` is for one letter.
+pub type Unknown = blank | word(capitals: u8)
+
+pub data Sherd { layer: Layer?, clay: Clay?, rim: Rim, no_layer: Unknown, no_clay: Unknown }
 
 pub table Sign | text: Str {
   joins        | "+"
@@ -38,6 +41,10 @@ pub data Dig { sherds: List<Sherd>, lines: List<Line> } where sherds.size >= 2
 
 pub data Said { line: Int, is_retraction: Bool, left: Int, sign: Sign, right: Int }
 
+fn Unknown.random(edit rng: random.Rng) -> Unknown {
+  if rng.chance(0.5) { :blank } else { :word(u8(rng.below(128))) }
+}
+
 // Generated digs are small. This one can be any size, and has joins enough for large vessels.
 pub fn Dig.random(seed: Int, size: Size) -> Dig {
   var rng = random.new(seed), sherds = List<Sherd>(), lines = List<Line>()
@@ -46,6 +53,8 @@ pub fn Dig.random(seed: Int, size: Size) -> Dig {
       layer: Layer.all.get(rng.below(5)),
       clay: Clay.all.get(rng.below(7)),
       rim: if rng.chance(0.3) { :body } else { :near(rng.between(0, 6), rng.between(-1, 1)) },
+      no_layer: Unknown.random(edit rng),
+      no_clay: Unknown.random(edit rng),
     })
   }
 
@@ -76,6 +85,8 @@ pub fn Dig.season(seed: Int, size: Size) -> Dig {
       layer: Layer.all.get(rng.below(5)),
       clay: if rng.chance(0.5) { Clay.all[at / 8 % 3] } else { none },
       rim: :near(rng.between(0, 4), rng.between(-1, 1)),
+      no_layer: Unknown.random(edit rng),
+      no_clay: Unknown.random(edit rng),
     })
   }
 
@@ -119,11 +130,23 @@ fn decimal(hundredths: Int) -> Text {
   if rest % 10 == 0 { "{whole}.{rest / 10}" } else { "{whole}.{rest.zero_pad(2)}" }
 }
 
+fn Unknown.cell(self) -> Text {
+  :word(capitals) = self else return ""
+  var word = ""
+  for at in 0..7 {
+    word.add(["unknown", "UNKNOWN"][(capitals >> at) % 2][at..at + 1])
+  }
+
+  word
+}
+
 pub fn Dig.finds(self) -> Text {
   var text = "layer,rim,weight,fragment,clay\n"
   for at, sherd in reverse @sherds {
     rim = if sherd.rim is :body { "" } else { decimal(sherd.rim.hundredths()) }
-    text.add("{sherd.layer?.text else ""},{rim},,{label(at)},{sherd.clay?.text else ""}\n")
+    layer = sherd.layer.map(known => copy known.text) else sherd.no_layer.cell()
+    clay = sherd.clay.map(known => copy known.text) else sherd.no_clay.cell()
+    text.add("{layer},{rim},,{label(at)},{clay}\n")
   }
 
   text
