@@ -24,6 +24,7 @@
     finds list.
 11. If there's a report, each line below the header whose cells aren't all blank is exactly one
     fragment.
+12. A fragment gives the same answers whether its layer or clay is blank or `unknown`.
 
 ## Other rules
 - Exactly one full rim isn't flagged. A share has at most two decimals, and is never rounded.
@@ -44,6 +45,8 @@
   character.
 - The line breaks that a cell can't have are LF, CR, VT, FF, U+0085, U+2028 and U+2029. One is
   refused even in a row that's otherwise blank. A quote that's never closed gets the same message.
+- `unknown` is a blank only as a fragment's layer or clay. As a rim it's refused, and so is a row
+  that has nothing else.
 - Clays and layers are compared as they're spelled, including case, apart from spaces and invisible
   characters around them, and how an accent is encoded. An unknown clay conflicts with none.
 - A resemblance between two groups is a contradiction if both have some rim and together they have

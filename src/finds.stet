@@ -222,8 +222,10 @@ fn read_row(names: [Text], row: [Text]) -> Find {
   Find { fragment, layer: read_name(names, row, "layer"), clay: read_name(names, row, "clay"), rim }
 }
 
+// Returns none for a blank cell, and for the word that a report prints in place of one.
 fn read_name(names: [Text], row: [Text], column: Str) -> Text? {
   name = try cell(names, row, column)
+  if name.equals_no_case_ascii("unknown") { return none }
   if is_ditto_mark(name) {
     fail BadRow { why: "the {column} is a ditto mark, so write it in full" }
   }
