@@ -1009,3 +1009,69 @@ test "the word unknown is counted as a blank is" with scenarios {
 
   expect_report("pots", unknown_names, "1.1 + .2 + .3 ~ 2.1", 0, pots)
 }
+
+const odd_names = [
+  `fragment,layer,clay,rim`,
+  `1.1,3,"grey, sandy",10`,
+  `1.2,"1, 2",red,`,
+  `2.1,pit; top,buff,5`,
+  `2.2,"pit ""A""",buff,`,
+  `3.1,"""B""","red, 2"" band",`,
+].join("\n")
+
+test "vessels quotes a name that could pass for several" with scenarios {
+  vessels = """
+    Vessels
+      vessel 1.1 (flagged): rim 10%; clays "grey, sandy", red; layers 3, "1, 2"
+        1.1, 1.2
+      vessel 2.1: rim 5%; clay buff; layers pit "A", "pit; top"
+        2.1, 2.2
+
+    Unjoined fragments
+      fragment 3.1: rim 0%; clay "red, 2"" band"; layer \"\"\"B\"\"\"
+
+    Resemblances between groups
+      none
+
+    Contradictions
+      vessel 1.1
+        mixes clays: 1.1 is "grey, sandy", 1.2 is red
+        was formed by
+          line 1: 1.1 + 1.2
+
+    Layers linked by joins
+      layers 3, "1, 2": vessel 1.1 (flagged)
+      layers pit "A", "pit; top": vessel 2.1
+    """
+
+  expect_report("vessels", odd_names, "1.1 + .2\n2.1 + .2", 1, vessels)
+}
+
+test "pots quotes a name that could pass for several, and keeps its order" with scenarios {
+  pots = """
+    Probable pots
+      none
+
+    Doubtful chains
+      none
+
+    Contradictions
+      none
+
+    Count by layer
+      layer 3, clay "grey, sandy": fragments 1; rim 10%; pots 1
+      layer \"\"\"B\"\"\", clay "red, 2"" band": fragments 1; rim 0%; pots 1
+      layer "1, 2", clay red: fragments 1; rim 0%; pots 1
+      layer pit "A", clay buff: fragments 1; rim 0%; pots 1
+      layer "pit; top", clay buff: fragments 1; rim 5%; pots 0
+
+    Count by clay
+      clay buff: fragments 2; rim 5%; pots 1
+      clay "grey, sandy": fragments 1; rim 10%; pots 1
+      clay red: fragments 1; rim 0%; pots 1
+      clay "red, 2"" band": fragments 1; rim 0%; pots 1
+      total: fragments 5; rim 15%; pots 4
+    """
+
+  expect_report("pots", odd_names, "2.1 + .2", 0, pots)
+}
