@@ -8,10 +8,12 @@ pub type Hundredths = Int where 0 <= it <= 100_00
 // Shares near a multiple of 10% often add up to just one rim, or to the least bit more or less.
 pub type Rim = body | near(Tens, Nudge) | exactly(Hundredths)
 
-// Clays and layers are declared in the order in which a report lists them.
+// Clays and layers are declared in the order in which a report lists them. `text` is how it prints
+// one, which is also how the finds list writes it.
 pub table Clay | text: Str {
   capital_grey | "Grey"
   grey         | "grey"
+  sandy        | `"grey; 2"" band"`
   red          | "red"
 }
 
@@ -19,6 +21,7 @@ pub table Layer | text: Str {
   nine          | "9"
   ten           | "10"
   pit           | "10a"
+  both          | `"9, 10"`
   topsoil       | "topsoil"
 }
 
@@ -50,8 +53,8 @@ pub fn Dig.random(seed: Int, size: Size) -> Dig {
   var rng = random.new(seed), sherds = List<Sherd>(), lines = List<Line>()
   for _ in 0..size {
     sherds.push(Sherd {
-      layer: Layer.all.get(rng.below(5)),
-      clay: Clay.all.get(rng.below(7)),
+      layer: Layer.all.get(rng.below(6)),
+      clay: Clay.all.get(rng.below(9)),
       rim: if rng.chance(0.3) { :body } else { :near(rng.between(0, 6), rng.between(-1, 1)) },
       no_layer: Unknown.random(edit rng),
       no_clay: Unknown.random(edit rng),
@@ -82,8 +85,8 @@ pub fn Dig.season(seed: Int, size: Size) -> Dig {
   var rng = random.new(seed), sherds = List<Sherd>(), lines = List<Line>()
   for at in 0..size {
     sherds.push(Sherd {
-      layer: Layer.all.get(rng.below(5)),
-      clay: if rng.chance(0.5) { Clay.all[at / 8 % 3] } else { none },
+      layer: Layer.all.get(rng.below(6)),
+      clay: if rng.chance(0.5) { Clay.all[at / 8 % 4] } else { none },
       rim: :near(rng.between(0, 4), rng.between(-1, 1)),
       no_layer: Unknown.random(edit rng),
       no_clay: Unknown.random(edit rng),

@@ -1,3 +1,4 @@
+import csv
 import ./finds { read_finds }
 import ./notebook { Notebook }
 
@@ -41,6 +42,26 @@ test "a mistyped join can be retracted" {
 test "a name can't forge a line of the report" {
   expect lines_under("Unjoined", ["1.1,a\x1bEb,\x1b[2J,100"], [])
     == ["fragment 1.1: rim 100%; clay \u{fffd}[2J; layer a\u{fffd}Eb"]
+}
+
+// Reads a printed list back as CSV, to which a semicolon divides names as a comma does.
+fn names_in(list: Str) -> List<Text> {
+  leniency = csv.Leniency { quotes: :allow_bare, trim_around_quotes: true }
+  csv.rows(csv.repair(list.replace(";", ","), ',', leniency), ',')[0].map(name => copy name.trim())
+}
+
+test "whatever commas, semicolons and quotes two names have, they read back as those two" {
+  signs: List<Str> = ["", ",", ";", `"`, `""`, `", "`]
+  (start, middle, end) = (each("", ";", `"`, `""`, `", "`), each(signs), each(signs))
+  names = ["a", "b"].map(letter => "{start}{letter}{middle} x{end}")
+  cells = names.map(name => "\"{name.replace(`"`, `""`)}\"")
+  finds = ["1.1,{cells[0]},{cells[0]},", "1.2,{cells[1]},{cells[1]},"]
+  heading = lines_under("Vessels", finds, ["1.1 + .2"])[0]
+  (clays, some(layers)) = heading.trim_prefix("vessel 1.1 (flagged): rim 0%; clays ")
+      .cut_text("; layers ")
+    else panic("no layers")
+  expected = names.map(name => name.replace(";", ","))
+  expect (names_in(clays), names_in(layers)) == (expected, expected)
 }
 
 test "exactly one rim is fine, and the least bit more is flagged with its joins" {
