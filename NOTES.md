@@ -25,6 +25,7 @@
 11. If there's a report, each line below the header whose cells aren't all blank is exactly one
     fragment.
 12. A fragment gives the same answers whether its layer or clay is blank or `unknown`.
+13. One layer or clay never prints like a list of several.
 
 ## Other rules
 - Exactly one full rim isn't flagged. A share has at most two decimals, and is never rounded.

@@ -3,7 +3,9 @@ import ./assembly { Assembly }
 import ./census { Census }
 import ./chains { Chain }
 import ./counts { Clay, Counts, Tally }
-import ./report { cited, contradiction_lines, details, marked_name, percent, printed, section }
+import ./report {
+  cited, contradiction_lines, details, marked_name, percent, printed, quoted_if_needed, section,
+}
 import ./selection { no_minimum }
 
 pub fn pot_report(census: Census) -> Text {
@@ -73,12 +75,12 @@ fn by_clay_lines(counts: Counts) -> List<Text> {
 }
 
 fn layer_label(layer: Text?) -> Text {
-  if layer is some(name) { "layer {name}" } else { "no known layer" }
+  if layer is some(name) { "layer {quoted_if_needed(name)}" } else { "no known layer" }
 }
 
 fn clay_label(clay: Clay) -> Text {
   match clay {
-    :known(name) => "clay {name}"
+    :known(name) => "clay {quoted_if_needed(name)}"
     :mixed => "mixed clays"
     :unknown => "no known clay"
   }

@@ -194,7 +194,9 @@ fn flag_lines(assembly: Assembly, vessel: Vessel) -> List<Text> {
   }
 
   if vessel.mixes_clays() {
-    clays = members.filter_map(find => find.clay.map(clay => "{find.fragment} is {clay}"))
+    clays = members.filter_map(
+      find => find.clay.map(clay => "{find.fragment} is {quoted_if_needed(clay)}")
+    )
     lines.push("  mixes clays: {clays.join(", ")}")
   }
 
@@ -273,9 +275,16 @@ pub fn details(vessel: Vessel) -> Text {
 fn labeled(label: Str, names: [Text]) -> Text {
   match names {
     [] => "{label} unknown"
-    [only] => "{label} {only}"
-    else => "{label}s {names.join(", ")}"
+    [only] => "{label} {quoted_if_needed(only)}"
+    else => "{label}s {names.map(each => quoted_if_needed(each)).join(", ")}"
   }
+}
+
+// A report divides its lists with commas and semicolons, so a layer or clay that has one is quoted.
+// So is one that would seem to open a quote.
+pub fn quoted_if_needed(text: Str) -> Text {
+  if not (text.has(',') or text.has(';') or text.starts_with(`"`)) { return text }
+  "\"{text.replace(`"`, `""`)}\""
 }
 
 pub fn percent(share: Percent) -> Text { "{share.text().without_trailing_zeros()}%" }
