@@ -1,5 +1,6 @@
 // These tests run the real main, and the real Python, on a simulated machine.
 import glue
+import sim
 import server/scenarios { CommandResult, run_command, start_command }
 import ./characters { line_breaks }
 import ./model { Dig, Line, Sign }
@@ -149,6 +150,24 @@ test "nothing is listed if the old reader fails" with scenarios {
     expect run_command("expand notes") == refused(3, ["the old reader failed: MemoryError"])
     OldNotes.read.answer_next(:malformed)
     expect run_command("expand notes") == refused(3, ["the old reader failed: it didn't answer"])
+  })
+}
+
+// To its caller, every way in which the Python process can die is a panic.
+shared type DeadReader {}
+
+DeadReader is OldNotes {
+  fn read(self, _lines: [Str]) -> OldNotes.read { panic("the library's process ended") }
+  forward write
+}
+
+test "whatever the command and the notes, nothing is listed if the old reader dies"
+    with scenarios, OldNotes = DeadReader {} {
+  sim.allow_panics(1)
+  with_notes(each("", "1.1 + .2\n", "1.1 + .2 + .3\n", "1.1 +\n"), () => {
+    command = each("expand", "vessels finds", "vessels --min-fragments 2 finds", "pots finds")
+    expect run_command("{command} notes")
+      == refused(3, ["the old reader failed: it stopped without answering"])
   })
 }
 
