@@ -1,4 +1,5 @@
 // A file of notes, one on each line, which both readers have read in the same way.
+import tasks
 import ./line_breaks { first_line_break, odd_break_message }
 import ./note { Note }
 import ./old_notes { OldNotes }
@@ -23,9 +24,11 @@ pub fn Notebook.read(text: Str) -> Notebook {
     }
   }
 
-  // **Good notes are read.** A refusal takes a bad line, or an old reader that didn't agree.
+  // **Good notes are read.** A refusal takes a bad line, or an old reader that died or didn't
+  // agree.
   claim if fails {
     text.lines().any(line => first_line_break(line) is not none or new_reading(line) is none)
+      or old_answer failed _
       or any OldNotes.read(_) returned answer {
         not (answer is :ok(by_old) and by_old == text.lines().map(line => new_reading(line)))
       }
@@ -68,7 +71,8 @@ fn mistakes(lines: [Str]) -> List<Text> {
 }
 
 fn old_readings(lines: [Str]) -> List<Note?> {
-  why = match OldNotes.read(lines) {
+  answer = old_answer(lines) catch _ { fail old_reader_failure("it stopped without answering") }
+  why = match answer {
     :ok(readings) if readings.size == lines.size => return readings
     :ok(readings) =>
       "it gave {readings.size.with_noun("answer")} for {lines.size.with_noun("line")}"
@@ -76,7 +80,14 @@ fn old_readings(lines: [Str]) -> List<Note?> {
     :timed_out | :canceled | :malformed => "it didn't answer"
   }
 
-  fail Refusal { cause: :readers, messages: ["the old reader failed: {why}"] }
+  fail old_reader_failure(why)
+}
+
+// If Python's process dies the call panics, which this turns into a failure.
+fn old_answer(lines: [Str]) -> OldNotes.read { tasks.isolated(() => OldNotes.read(lines)) }
+
+fn old_reader_failure(why: Str) -> Refusal {
+  Refusal { cause: :readers, messages: ["the old reader failed: {why}"] }
 }
 
 fn require_agreement(by_new: [Note?], by_old: [Note?]) {
