@@ -1,16 +1,16 @@
 # Notes
 
 ## Open questions
-- Should `--min-fragments` hide a small vessel that's flagged? Its ticket gives Contradictions only
-  for the groups that remain, but doesn't lift rules 3 and 5, and SPEC.md says "always flagged". So
-  such a vessel is still under Contradictions, with its notes, and the exit code is 1. Everywhere
-  else it's left out like any small group. Hiding it would take a change to those rules.
+- Is exit code 2 acceptable if Python dies before it has started, in the first few hundredths of a
+  second? The ticket asks for 3 when the old reader dies. But Stet starts Python before the program
+  runs, and ends the run itself if it can't. There's no report either way.
 
 ## Rules that must always hold
 1. Every fragment in the finds list is in exactly one group.
 2. Two fragments are in one group only if physical joins connect them, and then they always are.
    Resemblance never merges groups.
-3. A group with more than one full rim is always flagged, with the notes that formed it.
+3. A group with more than one full rim is always flagged, with the notes that formed it, even if
+   `--min-fragments` leaves it out.
 4. A retracted join has no effect on the result, and a retracted resemblance has none on the pots or
    the counts.
 5. A group that mixes clays, or holds two fragments that can't share a pot, is always flagged.
@@ -73,3 +73,5 @@
 - A count has a row only where there's a fragment, apart from `total`. Rows go by layer and then by
   clay, as a vessel lists them: layers that are plain numbers first, by value, and other names by
   code point. `no known layer` is last, and so are `mixed clays` and then `no known clay`.
+- If Python dies while it isn't reading, the run goes on, with a new one if the notes are still to
+  be read. The report is then checked as usual.

@@ -41,8 +41,14 @@ With these notes,
       layers 101, 104: vessel 1041.1
 
 It exits with 0 if all is well, and with 1 if the report has a contradiction. It gives no report if
-the input has a mistake or main.foreign is missing (2), or if the readers disagree or the old one
-fails (3). 4 means that the output couldn't be written.
+the input has a mistake or Python can't start, as when main.foreign is missing (2), or if the
+readers disagree or the old one fails (3). That includes its being killed or running out of memory
+as it reads, when Stet may log a stack trace above `the old reader failed`. 4 means that the output
+couldn't be written.
+
+Wherever a report prints a layer or clay that has a comma or a semicolon, or begins with `"`, it's
+in double quotes, with each `"` inside doubled. So `layers 3, "1, 2"` is two layers. The added
+quotes change no order.
 
 ## Leaving out the small groups
 `vessels --min-fragments N` leaves out each group that has fewer than N fragments, by its standing
@@ -139,12 +145,21 @@ It's a CSV file with the columns `fragment`, `layer`, `clay` and `rim`, as in ex
 `layer` or `clay` blank if it isn't known. In a spreadsheet, keep `fragment` as text, or 1041.10
 will be saved as 1041.1. Write each layer and clay in full, and not as a ditto.
 
-## Three limits to watch for
+- **A row is one line.** A cell with a line break of any kind is refused, in any column or in the
+  header. The message gives the line where the row starts. Take the break out, or if there's none,
+  look there for a stray quote.
+- **A cell can't begin with a comma,** apart from spaces. That's what two bare dittos in a row look
+  like, so it's refused as a ditto mark, in any column. A cell may have commas elsewhere, and a bare
+  `""` is a blank.
+- **A layer or clay that's just the word `unknown` is a blank,** in any mix of capitals and small
+  letters. `unknown ware`, `u/s` and `?` are names.
+
+## Limits to watch for
 - An abbreviation never carries. After bag 1099, `'01` is 1001 and not 1101, and there's no warning
   if that fragment is listed.
 - Names are compared as they're spelled, so `Grey`, `grey` and `?` are three names.
-- A description may have several lines, so a stray quote can hide a row that has a mistake of its
-  own, such as a mistyped fragment.
+- A stray quote can still shift the cells of a row that also has a cell too many, with no warning.
+- A rim is always in percent, so `0.6` is 0.6% and not 60%.
 
 ## What's proved
 The proofs start once a line has been read as a note, and a row as a find. They cover the groups,
@@ -153,11 +168,10 @@ named below, so no printed rim, clay, layer or count is proved. The proofs don't
 or running out of memory.
 
 **What has been read is used.**
-- Each row below the header gives exactly one find, unless it's blank, and no fragment is there
-  twice. This goes for the rows as Stet's CSV library splits them, so it doesn't prove that a stray
-  quote hides none.
+- Each line below the header gives exactly one find, unless its cells are all blank, and no fragment
+  is there twice. So a stray quote can't hide a line.
 - Every statement of every note is taken into account, with the number of its line.
-- A finds list is refused only if it isn't CSV, its header or a row can't be read, or it lists a
+- A finds list is refused only if it has no header, one of its lines can't be read, or it lists a
   fragment twice.
 - Notes that both readers accept, and read alike, are refused only for a line break other than LF or
   CR LF, or for a standing statement about an unlisted fragment, or about a fragment and itself.
@@ -212,8 +226,9 @@ converts its answers.
 
 ## What's only tested
 - What one line of shorthand, the header or one row means, and which of those can't be read. That
-  includes noticing ditto marks, odd line breaks, and a stray quote that runs rows together.
-- Every rim, clay, layer and count as it's printed, including those under Left out.
+  includes noticing ditto marks and odd line breaks, and reading `unknown` as a blank.
+- Every rim, clay, layer and count as it's printed, including those under Left out, and the quotes
+  around a name.
 - The reasons that are printed for a contradiction or a doubtful chain, apart from a vessel's having
   more than one full rim.
 - That each resemblance, wrong retraction, set of linked layers, chain and row of a count gets its
@@ -225,4 +240,5 @@ converts its answers.
 The two readers are compared on generated and damaged notes. Both reports are compared whole with a
 plain model's, on generated digs and on four of 400 fragments. So is the report under
 `--min-fragments`, on generated digs and on one of those four. A script runs 100,000 fragments
-through each command, which takes about two seconds, and reads every one of them back.
+through each command, which takes about two seconds, and reads every one of them back. Another
+kills Python during each command, and starves it of memory.
