@@ -326,7 +326,7 @@ pub fn Dig.report(self, min_fragments: Int? = none) -> (Text, Bool) {
       spans.get_or_insert(@layers(group), []).push(title)
     }
 
-    // Faults are listed even for a group that's left out, by rules 3 and 5 in NOTES.md.
+    // Faults are listed even for a group that's left out, by rule 3 in NOTES.md.
     if faults.is_empty() { continue }
     contradictions.add("  {name(group)}\n    {faults.join("\n    ")}\n    was formed by\n")
     for note in cited(standing, :joins, group, group) { contradictions.add("      {note}\n") }
