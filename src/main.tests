@@ -7,11 +7,13 @@ import ./model { Dig, Line, Sign }
 import ./old_notes { OldNotes }
 import ./shorthand { read_note }
 
-const finds_list = "fragment,layer,clay,rim\n1.1,a,grey,60\n1.2,a,grey,40\n1.3,b,grey,5\n"
-
-fn with_notes(notes: [u8], scene: fn()) {
-  scenarios.run(main, autostart: false, files: [("finds", finds_list), ("notes", notes)], scene)
+fn with_files(finds: Str, notes: [u8], scene: fn()) {
+  scenarios.run(main, autostart: false, files: [("finds", finds), ("notes", notes)], scene)
 }
+
+const three_finds = "fragment,layer,clay,rim\n1.1,a,grey,60\n1.2,a,grey,40\n1.3,b,grey,5\n"
+
+fn with_notes(notes: [u8], scene: fn()) { with_files(three_finds, notes, scene) }
 
 fn refused(exit_code: u8, messages: [Str]) -> CommandResult {
   CommandResult { exit_code, stderr: messages.map(message => "potsherd: {message}\n").join("") }
@@ -65,8 +67,7 @@ test "a note about an unlisted fragment is refused" with scenarios {
 }
 
 test "a finds list with a mistake is refused" with scenarios {
-  finds = "{finds_list}1.2,c,red,5\n"
-  scenarios.run(main, autostart: false, files: [("finds", finds), ("notes", "")], () => {
+  with_files("{three_finds}1.2,c,red,5\n", "", () => {
     expect run_command("vessels finds notes")
       == refused(2, ["finds line 5: 1.2 is already on line 3"])
   })
@@ -242,110 +243,87 @@ fn reported(report: (Text, Bool)) -> CommandResult {
   CommandResult { exit_code: if has_faults { 1 } else { 0 }, stdout }
 }
 
-fn expect_model_report(dig: Dig) {
-  scenarios.run(
-    main,
-    autostart: false,
-    files: [("finds", dig.finds()), ("notes", dig.notes())],
-    () => {
-      expect run_command("vessels finds notes") == reported(dig.report())
+// Compares each report that can be asked for. Only `vessels` takes a minimum.
+fn expect_model_reports(dig: Dig, minimum: Int? = none) {
+  option = if minimum is some(least) { " --min-fragments {least}" } else { "" }
+  with_files(dig.finds(), dig.notes(), () => {
+    expect run_command("vessels finds notes{option}") == reported(dig.report(minimum))
+    if minimum is none {
       expect run_command("pots finds notes") == reported(dig.pot_report())
-    },
-  )
+    }
+  })
 }
 
-test "the report matches a plain model's" (dig: Dig) with scenarios { expect_model_report(dig) }
-
-test "so does the report on a busier dig" (seed: Int) with scenarios {
-  expect_model_report(Dig.random(seed, 20))
+test "both reports match the model's on a small dig" (dig: Dig) with scenarios {
+  expect_model_reports(dig)
 }
 
-test "so does the report on hundreds of fragments" with scenarios {
-  expect_model_report(Dig.random(each(1, 2), 400))
+test "both reports match the model's on a busy dig" (seed: Int) with scenarios {
+  expect_model_reports(Dig.random(seed, 20))
 }
 
-test "so does the report on a dig with many probable pots" (seed: Int) with scenarios {
-  expect_model_report(Dig.season(seed, 20))
+test "both reports match the model's on hundreds of fragments" with scenarios {
+  expect_model_reports(Dig.random(each(1, 2), 400))
 }
 
-test "so does the report on a whole season" with scenarios {
+test "both reports match the model's on a dig with many probable pots" (seed: Int) with scenarios {
+  expect_model_reports(Dig.season(seed, 20))
+}
+
+test "both reports match the model's on a whole season" with scenarios {
   dig = Dig.season(each(1, 2), 400)
   (text, _) = dig.pot_report()
   expect text.count("\n  pot ") >= 10 and text.count("\n  chain ") >= 10
-  expect_model_report(dig)
-}
-
-fn expect_model_selection(dig: Dig, minimum: Int) {
-  scenarios.run(
-    main,
-    autostart: false,
-    files: [("finds", dig.finds()), ("notes", dig.notes())],
-    () => {
-      expect run_command("vessels finds notes --min-fragments {minimum}")
-        == reported(dig.report(minimum))
-    },
-  )
+  expect_model_reports(dig)
 }
 
 type SmallMinimum = Int where 1 <= it <= 6
 
-test "with a minimum, the report matches the model's" (dig: Dig, minimum: SmallMinimum)
+test "with a minimum, vessels matches the model on a small dig" (dig: Dig, minimum: SmallMinimum)
     with scenarios {
-  expect_model_selection(dig, minimum)
+  expect_model_reports(dig, minimum)
 }
 
-test "so it does on a busier dig" (seed: Int, minimum: SmallMinimum) with scenarios {
-  expect_model_selection(Dig.random(seed, 20), minimum)
+test "with a minimum, vessels matches the model on a busy dig" (seed: Int, minimum: SmallMinimum)
+    with scenarios {
+  expect_model_reports(Dig.random(seed, 20), minimum)
 }
 
-test "so it does on a whole season" with scenarios {
-  expect_model_selection(Dig.season(1, 400), each(1, 2, 3, 4, 1_000_000))
+test "with a minimum, vessels matches the model on a whole season" with scenarios {
+  expect_model_reports(Dig.season(1, 400), each(1, 2, 3, 4, 1_000_000))
 }
 
-fn report_on(dig: Dig, notes: Str) -> Text {
-  report(Assembly.of(read_finds(dig.finds()), Notebook.read(notes).entries()))
+fn both_reports_on(dig: Dig, notes: Str) -> (Text, Text) {
+  assembly = Assembly.of(read_finds(dig.finds()), Notebook.read(notes).entries())
+  (report(assembly), pot_report(Census.of(assembly)))
 }
 
-test "a retracted join leaves no trace in the report" (dig: Dig, start: u16, step: u16) {
-  line = Line { is_retraction: false, start, steps: [(:joins, step)], has_comment: false }
-  join = dig.said_in(line, 1)[0]
-  others = Dig {
-    ..dig,
-    lines: dig.lines.filter(other => not dig.said_in(other, 1).any(said => said.is_like(join))),
-  }.notes()
-
-  expect report_on(dig, "{join.statement()}\n{others}retract {join.statement()}")
-    == report_on(dig, "\n{others}")
-}
-
-fn pot_report_on(dig: Dig, notes: Str) -> Text {
-  pot_report(Census.of(Assembly.of(read_finds(dig.finds()), Notebook.read(notes).entries())))
-}
-
-test "a retracted statement leaves no trace among the pots" (seed: Int, start: u16, sign: Sign) {
-  dig = Dig.season(seed, 12)
-  line = Line { is_retraction: false, start, steps: [(sign, 0)], has_comment: false }
+// Makes a statement before the dig's other notes, and retracts it after them.
+fn expect_no_trace(dig: Dig, start: u16, sign: Sign, step: u16) {
+  line = Line { is_retraction: false, start, steps: [(sign, step)], has_comment: false }
   slip = dig.said_in(line, 1)[0]
   others = Dig {
     ..dig,
     lines: dig.lines.filter(other => not dig.said_in(other, 1).any(said => said.is_like(slip))),
   }.notes()
 
-  expect pot_report_on(dig, "{slip.statement()}\n{others}retract {slip.statement()}")
-    == pot_report_on(dig, "\n{others}")
+  expect both_reports_on(dig, "{slip.statement()}\n{others}retract {slip.statement()}")
+    == both_reports_on(dig, "\n{others}")
+}
+
+test "a retracted join of any two fragments leaves no trace" (dig: Dig, start: u16, step: u16) {
+  expect_no_trace(dig, start, :joins, step)
+}
+
+test "a retracted statement leaves no trace among many pots" (seed: Int, start: u16, sign: Sign) {
+  expect_no_trace(Dig.season(seed, 12), start, sign, 0)
 }
 
 // Each text is given without its last line break.
 fn expect_report(command: Str, finds: Str, notes: Str, exit_code: u8, report: Str) {
-  scenarios.run(
-    main,
-    autostart: false,
-    files: [("finds", "{finds}\n"), ("notes", "{notes}\n")],
-    () => {
-      expect run_command("{command} finds notes")
-        == CommandResult { exit_code, stdout: "{report}\n" }
-    },
-  )
+  with_files("{finds}\n", "{notes}\n", () => {
+    expect run_command("{command} finds notes") == CommandResult { exit_code, stdout: "{report}\n" }
+  })
 }
 
 test "pots lists a contradiction as vessels does, and counts the flagged vessel" with scenarios {
@@ -889,14 +867,14 @@ test "a minimum of 1 leaves nothing out" with scenarios {
 
 test "a mistake about a small group is still refused" with scenarios {
   notes = "{jar_notes}\n1130.2 ~ .9\n"
-  scenarios.run(main, autostart: false, files: [("finds", jar_and_pairs), ("notes", notes)], () => {
+  with_files(jar_and_pairs, notes, () => {
     expect run_command("vessels --min-fragments 3 finds notes")
       == refused(2, ["notes line 4: 1130.9 isn't in the finds list"])
   })
 }
 
 fn expect_refusal(finds: Str, notes: Str, message: Str) {
-  scenarios.run(main, autostart: false, files: [("finds", finds), ("notes", notes)], () => {
+  with_files(finds, notes, () => {
     expect run_command("{each("vessels", "pots")} finds notes") == refused(2, [message])
   })
 }
