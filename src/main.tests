@@ -1,21 +1,16 @@
 // These tests run the real main, and the real Python, on a simulated machine.
-import glue
-import sim
 import server/scenarios { CommandResult, run_command, start_command }
 import ./characters { line_breaks }
-import ./model { Dig, Line, Sign }
-import ./old_notes { OldNotes }
-import ./shorthand { read_note }
 
-fn with_files(finds: Str, notes: [u8], scene: fn()) {
+pub fn with_files(finds: Str, notes: [u8], scene: fn()) {
   scenarios.run(main, autostart: false, files: [("finds", finds), ("notes", notes)], scene)
 }
 
-const three_finds = "fragment,layer,clay,rim\n1.1,a,grey,60\n1.2,a,grey,40\n1.3,b,grey,5\n"
+pub const three_finds = "fragment,layer,clay,rim\n1.1,a,grey,60\n1.2,a,grey,40\n1.3,b,grey,5\n"
 
-fn with_notes(notes: [u8], scene: fn()) { with_files(three_finds, notes, scene) }
+pub fn with_notes(notes: [u8], scene: fn()) { with_files(three_finds, notes, scene) }
 
-fn refused(exit_code: u8, messages: [Str]) -> CommandResult {
+pub fn refused(exit_code: u8, messages: [Str]) -> CommandResult {
   CommandResult { exit_code, stderr: messages.map(message => "potsherd: {message}\n").join("") }
 }
 
@@ -116,62 +111,6 @@ test "a file that can't be read is refused" with scenarios {
   })
 }
 
-test "the old reader is given every line as it was written" with scenarios {
-  with_notes("# Monday\r\n\n 1.1+.2\t# worn\nretract 1.2 + .1 ", () => {
-    expect run_command(each("expand notes", "vessels finds notes", "pots finds notes")).exit_code
-      == 0
-    expect OldNotes.read.calls.map(call => call.args.lines.join("|"))
-      == ["# Monday|| 1.1+.2\t# worn|retract 1.2 + .1 "]
-  })
-}
-
-test "nothing is listed if the readers disagree" with scenarios {
-  OldNotes.read.answer_next(:ok([
-    read_note("1.1 ~ .2"),
-    none,
-    read_note("1.1 + .4"),
-    read_note(""),
-  ]))
-  with_notes("1.1 + .2\n1.1 + .3\n1.1 + .4\n1.1\n", () => {
-    expect run_command(each("expand notes", "vessels finds notes", "pots finds notes"))
-      == refused(3, [
-        "notes line 1: the new reader reads 1.1 + 1.2, but the old one reads 1.1 ~ 1.2",
-        "notes line 2: the new reader reads 1.1 + 1.3, but the old one refuses it",
-        "notes line 4: the new reader refuses it, but the old one reads nothing",
-      ])
-  })
-}
-
-test "nothing is listed if the old reader fails" with scenarios {
-  with_notes("1.1 + .2\n", () => {
-    OldNotes.read.answer_next(:ok([]))
-    expect run_command("expand notes")
-      == refused(3, ["the old reader failed: it gave 0 answers for 1 line"])
-    OldNotes.read.answer_next(:failed(glue.LibraryError { message: "MemoryError" }))
-    expect run_command("expand notes") == refused(3, ["the old reader failed: MemoryError"])
-    OldNotes.read.answer_next(:malformed)
-    expect run_command("expand notes") == refused(3, ["the old reader failed: it didn't answer"])
-  })
-}
-
-// To its caller, every way in which the Python process can die is a panic.
-shared type DeadReader {}
-
-DeadReader is OldNotes {
-  fn read(self, _lines: [Str]) -> OldNotes.read { panic("the library's process ended") }
-  forward write
-}
-
-test "whatever the command and the notes, nothing is listed if the old reader dies"
-    with scenarios, OldNotes = DeadReader {} {
-  sim.allow_panics(1)
-  with_notes(each("", "1.1 + .2\n", "1.1 + .2 + .3\n", "1.1 +\n"), () => {
-    command = each("expand", "vessels finds", "vessels --min-fragments 2 finds", "pots finds")
-    expect run_command("{command} notes")
-      == refused(3, ["the old reader failed: it stopped without answering"])
-  })
-}
-
 test "a wrong command line gives no report" with scenarios {
   with_notes("", () => {
     result = run_command(each("vessels finds", "pots finds", "expand", "mend notes"))
@@ -238,89 +177,8 @@ test "lost output is reported" with scenarios {
   })
 }
 
-fn reported(report: (Text, Bool)) -> CommandResult {
-  (stdout, has_faults) = report
-  CommandResult { exit_code: if has_faults { 1 } else { 0 }, stdout }
-}
-
-// Compares each report that can be asked for. Only `vessels` takes a minimum.
-fn expect_model_reports(dig: Dig, minimum: Int? = none) {
-  option = if minimum is some(least) { " --min-fragments {least}" } else { "" }
-  with_files(dig.finds(), dig.notes(), () => {
-    expect run_command("vessels finds notes{option}") == reported(dig.report(minimum))
-    if minimum is none {
-      expect run_command("pots finds notes") == reported(dig.pot_report())
-    }
-  })
-}
-
-test "both reports match the model's on a small dig" (dig: Dig) with scenarios {
-  expect_model_reports(dig)
-}
-
-test "both reports match the model's on a busy dig" (seed: Int) with scenarios {
-  expect_model_reports(Dig.random(seed, 20))
-}
-
-test "both reports match the model's on hundreds of fragments" with scenarios {
-  expect_model_reports(Dig.random(each(1, 2), 400))
-}
-
-test "both reports match the model's on a dig with many probable pots" (seed: Int) with scenarios {
-  expect_model_reports(Dig.season(seed, 20))
-}
-
-test "both reports match the model's on a whole season" with scenarios {
-  dig = Dig.season(each(1, 2), 400)
-  (text, _) = dig.pot_report()
-  expect text.count("\n  pot ") >= 10 and text.count("\n  chain ") >= 10
-  expect_model_reports(dig)
-}
-
-type SmallMinimum = Int where 1 <= it <= 6
-
-test "with a minimum, vessels matches the model on a small dig" (dig: Dig, minimum: SmallMinimum)
-    with scenarios {
-  expect_model_reports(dig, minimum)
-}
-
-test "with a minimum, vessels matches the model on a busy dig" (seed: Int, minimum: SmallMinimum)
-    with scenarios {
-  expect_model_reports(Dig.random(seed, 20), minimum)
-}
-
-test "with a minimum, vessels matches the model on a whole season" with scenarios {
-  expect_model_reports(Dig.season(1, 400), each(1, 2, 3, 4, 1_000_000))
-}
-
-fn both_reports_on(dig: Dig, notes: Str) -> (Text, Text) {
-  assembly = Assembly.of(read_finds(dig.finds()), Notebook.read(notes).entries())
-  (report(assembly), pot_report(Census.of(assembly)))
-}
-
-// Makes a statement before the dig's other notes, and retracts it after them.
-fn expect_no_trace(dig: Dig, start: u16, sign: Sign, step: u16) {
-  line = Line { is_retraction: false, start, steps: [(sign, step)], has_comment: false }
-  slip = dig.said_in(line, 1)[0]
-  others = Dig {
-    ..dig,
-    lines: dig.lines.filter(other => not dig.said_in(other, 1).any(said => said.is_like(slip))),
-  }.notes()
-
-  expect both_reports_on(dig, "{slip.statement()}\n{others}retract {slip.statement()}")
-    == both_reports_on(dig, "\n{others}")
-}
-
-test "a retracted join of any two fragments leaves no trace" (dig: Dig, start: u16, step: u16) {
-  expect_no_trace(dig, start, :joins, step)
-}
-
-test "a retracted statement leaves no trace among many pots" (seed: Int, start: u16, sign: Sign) {
-  expect_no_trace(Dig.season(seed, 12), start, sign, 0)
-}
-
 // Each text is given without its last line break.
-fn expect_report(command: Str, finds: Str, notes: Str, exit_code: u8, report: Str) {
+pub fn expect_report(command: Str, finds: Str, notes: Str, exit_code: u8, report: Str) {
   with_files("{finds}\n", "{notes}\n", () => {
     expect run_command("{command} finds notes") == CommandResult { exit_code, stdout: "{report}\n" }
   })
