@@ -29,6 +29,28 @@ test "expand lists the notes in full" with scenarios {
   })
 }
 
+test "expand gives each bag in full, with no carry and no leading zeros" with scenarios {
+  notes = [
+    "# Monday",
+    "1041.1+.2 ~ '57.3 ! 9.1  # worn",
+    "",
+    "1099.1 + '01.1 + '101.10",
+    "041.01 + .10",
+    "retract 1041.2 + .1",
+  ].join("\r\n")
+
+  expanded = """
+    line 2: 1041.1 + 1041.2, 1041.2 ~ 1057.3, 1057.3 ! 9.1
+    line 4: 1099.1 + 1001.1, 1001.1 + 1101.10
+    line 5: 41.1 + 41.10
+    line 6: retract 1041.2 + 1041.1
+    """
+
+  with_notes("{notes}\r\n", () => {
+    expect run_command("expand notes") == CommandResult { stdout: "{expanded}\n" }
+  })
+}
+
 test "vessels lists the groups" with scenarios {
   with_notes("1.1 + .2\n", () => {
     result = run_command("vessels finds notes")

@@ -1,4 +1,4 @@
-// Whole reports on finds lists whose cells have commas, quotes or the word unknown.
+// Whole reports on finds lists whose cells have commas, quotes, accents or the word unknown.
 import server/scenarios
 import /src/main { expect_report }
 
@@ -160,4 +160,39 @@ test "pots quotes a name that could pass for several, and keeps its order" with 
     """
 
   expect_report("pots", odd_names, "2.1 + .2", 0, pots)
+}
+
+test "case and leading zeros tell names apart, but spaces and encodings don't" with scenarios {
+  finds = [
+    "",
+    "Rim,weight, Clay,LAYER,fragment",
+    "12.5,80,gr\u{e8}s,9,3.1",
+    ",,,,",
+    ",15, gre\u{300}s ,009,3.2",
+    "0.6,4,Gr\u{e8}s,9,4.1",
+  ].join("\r\n")
+
+  pots = """
+    Probable pots
+      pot 3.1: rim 12.5%; clay grès; layers 009, 9
+        fragment 3.1, fragment 3.2
+
+    Doubtful chains
+      none
+
+    Contradictions
+      none
+
+    Count by layer
+      layer 009, clay grès: fragments 1; rim 0%; pots 1
+      layer 9, clay Grès: fragments 1; rim 0.6%; pots 1
+      layer 9, clay grès: fragments 1; rim 12.5%; pots 0
+
+    Count by clay
+      clay Grès: fragments 1; rim 0.6%; pots 1
+      clay grès: fragments 2; rim 12.5%; pots 1
+      total: fragments 3; rim 13.1%; pots 2
+    """
+
+  expect_report("pots", "{finds}\r", "3.1 ~ .2", 0, pots)
 }
