@@ -1,8 +1,8 @@
 // Puts the finds and the notes together.
-import ./finds { Find, are_in_order }
+import ./find { Find, are_in_order }
 import ./groups {
-  Group, Link, all_within, gather, has_its_links, keeps_joins_whole, is_joined_up, is_tidy,
-  stands_for, is_about_two_finds, links_between,
+  Group, Link, all_within, gather, has_its_links, is_about_two_finds, is_joined_up, is_tidy,
+  keeps_joins_whole, links_between, stands_for,
 }
 import ./note { Statement }
 import ./resemblance { Resemblance, are_all_listed, is_judged, resemblances }

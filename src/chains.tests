@@ -1,4 +1,4 @@
-import ./finds { read_finds }
+import ./finds_list { read_finds }
 import ./notebook { Notebook }
 
 const six_sherds: List<Text> = ["1.0,,,", "1.1,,,", "1.2,,,", "1.3,,,", "1.4,,,", "1.5,,,"]

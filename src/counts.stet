@@ -1,7 +1,7 @@
 // Counts fragments, rim and pots by layer and clay. Here a pot is all its fragments, as one Vessel.
 part proofs/counts
 
-import ./finds { Find, Percent }
+import ./find { Find, Percent }
 import ./resemblance { vessel_positions }
 import ./vessel { Vessel, are_disjoint, layer_order }
 

@@ -1,6 +1,6 @@
 // Gathers fragments into groups. Here a fragment is its position in the finds list.
 import graph
-import ./finds { Find }
+import ./find { Find }
 import ./note { Fragment, Relation, Statement }
 import ./refusal { refuse_if_any }
 import ./retractions { Entry }

@@ -1,4 +1,4 @@
-import ./finds { read_finds }
+import ./finds_list { read_finds }
 import ./notebook { Notebook }
 import ./refusal { Refusal }
 

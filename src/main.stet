@@ -6,7 +6,7 @@ import io
 import system
 import ./assembly { Assembly }
 import ./census { Census }
-import ./finds { read_finds }
+import ./finds_list { read_finds }
 import ./notebook { Notebook }
 import ./pot_report { pot_report }
 import ./refusal { Refusal }

@@ -1,7 +1,7 @@
 // Words an assembly for the registrar.
 import printf
 import ./assembly { Assembly }
-import ./finds { Find, Percent }
+import ./find { Find, Percent }
 import ./groups { Link }
 import ./layers { linked_layers }
 import ./resemblance { Objection, Resemblance }

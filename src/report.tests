@@ -1,5 +1,5 @@
 import csv
-import ./finds { read_finds }
+import ./finds_list { read_finds }
 import ./notebook { Notebook }
 
 // Returns the lines under one heading of the report.

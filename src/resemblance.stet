@@ -1,5 +1,5 @@
 // Resemblances between different vessels. They merge nothing, but they can be contradicted.
-import ./finds { Percent, full_rim }
+import ./find { Percent, full_rim }
 import ./groups { Link }
 import ./vessel { Vessel, are_disjoint }
 

@@ -3,7 +3,7 @@
 import ./assembly { Assembly, cannot_be_one_pot }
 import ./census { Census }
 import ./chains { is_pot }
-import ./finds { Find, are_in_order }
+import ./find { Find, are_in_order }
 import ./groups { is_listed, parts_no_join, stands_for }
 import ./note { Fragment, Statement }
 import ./retractions { Entry, erasing_leaves_standing, says_the_same, stands }

@@ -2,7 +2,7 @@
 part proofs/selection
 
 import ./assembly { Assembly, cannot_be_one_pot }
-import ./finds { Percent }
+import ./find { Percent }
 import ./groups { is_tidy }
 import ./resemblance { Resemblance }
 import ./vessel { Vessel }

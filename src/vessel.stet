@@ -1,5 +1,5 @@
 // What the finds list says of one group. Here a fragment that nothing joins is a vessel too.
-import ./finds { Find, Percent, full_rim }
+import ./find { Find, Percent, full_rim }
 import ./groups { Group, Link }
 
 pub type Vessel {

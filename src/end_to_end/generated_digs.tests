@@ -2,7 +2,7 @@
 import server/scenarios { CommandResult, run_command }
 import /src/assembly { Assembly }
 import /src/census { Census }
-import /src/finds { read_finds }
+import /src/finds_list { read_finds }
 import /src/main { with_files }
 import /src/model { Dig, Line, Sign }
 import /src/notebook { Notebook }

@@ -1,3 +1,4 @@
+import unicode
 import ./characters { chars_with, line_breaks }
 
 const header = "fragment,layer,clay,rim\n"

@@ -1,18 +1,11 @@
 // The finds list, a CSV file that gives each fragment's layer, clay and share of a rim.
 import csv
-import unicode
+import ./cell { as_seen, begins_with_comma, is_ditto_mark }
+import ./find { Find, Percent, RimShare, are_in_order }
 import ./line_breaks { first_line_break, odd_break_message }
 import ./note { Fragment }
 import ./refusal { Refusal }
 import ./shorthand
-
-// It's exact, so that shares which make just one rim never seem to make more.
-pub type Percent = Decimal(2)
-pub const full_rim: Percent = 100
-pub type RimShare = Percent where 0 <= it <= full_rim
-
-// `layer` is none for an unstratified find, and `clay` for one that hasn't been identified.
-pub data Find { fragment: Fragment, layer: Text?, clay: Text?, rim: RimShare }
 
 data BadRow { why: Text }
 
@@ -21,13 +14,6 @@ const columns: List<Text> = ["fragment", "layer", "clay", "rim"]
 // The file can't tell these apart.
 const line_break_mistake =
   "a cell has a line break, to be taken out, or else a stray quote or ditto mark"
-
-// Lowest fragment first, so no fragment is there twice.
-pub spec fn are_in_order(finds: [Find]) -> Bool {
-  every later in 0..finds.size {
-    every earlier in 0..later { finds[earlier].fragment < finds[later].fragment }
-  }
-}
 
 pub fn read_finds(text: Str) -> List<Find> {
   claim succeeds == (filled_rows(text) returns rows and finds_in(rows) is not none)
@@ -81,7 +67,7 @@ fn cells_in(line: Str) -> List<Text> {
   }
 
   // Two bare ditto marks quote the commas between them, and shift the rest of the row.
-  if reader.row.any(cell => trimmed(cell).starts_with(",")) {
+  if reader.row.any(cell => begins_with_comma(cell)) {
     fail BadRow {
       why: "a cell begins with a comma, which is taken for a ditto mark, so write it in full",
     }
@@ -233,21 +219,6 @@ fn read_name(names: [Text], row: [Text], column: Str) -> Text? {
   name
 }
 
-// A spreadsheet saves a ditto mark as a cell like any other, and may have curled it.
-fn is_ditto_mark(cell: Str) -> Bool {
-  chars = cell.char_list()
-  chars.any(c => is_quote_like(c))
-    and not chars.any(c => unicode.is_letter(c) or unicode.is_digit(c))
-}
-
-// Unicode's quotation marks, and also the comma, the primes and the ditto sign.
-fn is_quote_like(c: Char) -> Bool {
-  c is '"' | '\'' | ',' | '«' | '»' | '\u{2018}'..='\u{201f}' | '\u{2032}' | '\u{2033}'
-    or c is '\u{2039}' | '\u{203a}' | '\u{2e42}' | '\u{3003}' | '\u{300c}'..='\u{300f}'
-    or c is '\u{301d}'..='\u{301f}' | '\u{fe41}'..='\u{fe44}'
-    or c is '\u{ff02}' | '\u{ff07}' | '\u{ff62}' | '\u{ff63}'
-}
-
 fn read_rim(text: Str) -> RimShare? { RimShare.of(try Percent.read(text)) }
 
 // Returns none for a blank cell.
@@ -255,11 +226,4 @@ fn cell(names: [Text], row: [Text], column: Str) -> Text? {
   at = names.find_where(name => name == column) else panic("the header was checked")
   text = as_seen(row[at])
   if text.is_empty() { none } else { text }
-}
-
-// Pasted text may have invisible characters around it, or an accent apart from its letter.
-fn as_seen(cell: Str) -> Text { unicode.nfc(trimmed(cell)) }
-
-fn trimmed(cell: Str) -> Str {
-  unicode.trim_where(cell, c => c.is_space() or unicode.is_default_ignorable(c))
 }
