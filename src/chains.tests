@@ -1,11 +1,9 @@
-import ./finds_list { read_finds }
-import ./notebook { Notebook }
+import ./fixtures { assembly_of }
 
 const six_sherds: List<Text> = ["1.0,,,", "1.1,,,", "1.2,,,", "1.3,,,", "1.4,,,", "1.5,,,"]
 
 fn chains_of(finds: [Text], notes: Str) -> List<Chain> {
-  listed = read_finds("fragment,layer,clay,rim\n{finds.join("\n")}")
-  chains_in(Assembly.of(listed, Notebook.read(notes).entries()))
+  chains_in(assembly_of(finds.map(row => row[..]), notes.lines()))
 }
 
 fn groups_of(notes: Str) -> Text {

@@ -1,10 +1,11 @@
-import ./finds_list { read_finds }
-import ./notebook { Notebook }
+import ./fixtures { entries_of, finds_of }
 import ./refusal { Refusal }
 
 fn links_of(notes: Str) -> List<Link> {
-  finds = read_finds("fragment,layer,clay,rim\n1.0,,,\n1.1,,,\n1.2,,,\n1.3,,,\n1.4,,,\n")
-  links_between(finds, Notebook.read(notes).entries())
+  links_between(
+    finds_of(["1.0,,,", "1.1,,,", "1.2,,,", "1.3,,,", "1.4,,,"]),
+    entries_of(notes.lines()),
+  )
 }
 
 fn members_of(notes: Str) -> Text { "{gather(5, links_of(notes)).map(group => group.members)}" }

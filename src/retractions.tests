@@ -1,6 +1,4 @@
-import ./notebook { Notebook }
-
-fn entries_of(notes: [Str]) -> List<Entry> { Notebook.read(notes.join("\n")).entries() }
+import ./fixtures { entries_of }
 
 fn listed(entries: [Entry]) -> List<Text> {
   entries.map(entry => "{entry.line}: {entry.statement}")
