@@ -1,5 +1,7 @@
+import csv
 import unicode
 import ./characters { chars_with, line_breaks }
+import ./find { Percent }
 
 const header = "fragment,layer,clay,rim\n"
 const line_break = "a cell has a line break, to be taken out, or else a stray quote or ditto mark"
@@ -324,7 +326,6 @@ test "every row becomes its find, in any order of columns" (rows: List<Row>, ran
 
 type Piece = Int where 0 <= it <= 5
 
-// A refused list is read a second time for its messages, and the two readings have to agree.
 test "a list is refused just when it has bad rows, and names them" (rows: List<(Piece, Bool)>) {
   var text = "{header}", good = List<Piece>(), bad_lines = List<Text>()
   for at, (piece, has_bad_rim) in rows {
@@ -361,5 +362,5 @@ test "however it's damaged, a list is refused just when a mistake can be named" 
   for (at, scrap) in slips.first_items(4) { pieces[at % pieces.size].insert(0, scrap.text) }
   text = pieces.join("")
   finds = some(read_finds(text)) catch _ { none }
-  expect (text, mistakes(text).is_empty()) == (text, finds is not none)
+  expect (text, mistakes_in(text).is_empty()) == (text, finds is not none)
 }
