@@ -10,8 +10,8 @@ import ./finds_list { read_finds }
 import ./notebook { Notebook }
 import ./pot_report { pot_report }
 import ./refusal { Refusal }
-import ./report { report }
 import ./selection { Minimum, no_minimum, shows_contradiction }
+import ./vessel_report { vessel_report }
 
 // Reads pottery mending notes, and gathers the fragments into vessels.
 type Command =
@@ -75,7 +75,7 @@ fn run(command: Command) -> u8 {
   // **The whole report is printed,** and the exit code says whether it has a contradiction.
   claim if succeeds and command is :vessels(_, _, options) {
     any Assembly.of(_, _) returned assembly {
-      io.printed() == report(assembly, options.min_fragments).bytes
+      io.printed() == vessel_report(assembly, options.min_fragments).bytes
         and result == Int(shows_contradiction(assembly, options.min_fragments else no_minimum))
     }
   }
@@ -93,7 +93,7 @@ fn run(command: Command) -> u8 {
   match command {
     :vessels(finds, notes, options) => {
       assembly = read_assembly(finds, notes)
-      print(report(assembly, options.min_fragments))
+      print(vessel_report(assembly, options.min_fragments))
       if shows_contradiction(assembly, options.min_fragments else no_minimum) { return 1 }
     }
     :pots(finds, notes) => {

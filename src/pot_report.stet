@@ -1,12 +1,11 @@
-// Words a census for the registrar, in the layout of the report on vessels.
+// The report that `pots` prints.
 import ./assembly { Assembly }
 import ./census { Census }
 import ./chains { Chain }
 import ./counts { Clay, Counts, Tally }
-import ./report {
-  cited, contradiction_lines, details, marked_name, percent, printed, quoted_if_needed, section,
-}
+import ./faults { contradiction_lines, doubt_lines }
 import ./selection { no_minimum }
+import ./wording { details, marked_name, percent, printed, quoted_if_needed, section }
 
 pub fn pot_report(census: Census) -> Text {
   // **Nothing is cut.** It's these five sections, whole, and nothing else.
@@ -48,18 +47,6 @@ fn chain_lines(assembly: Assembly, noun: Str, chain: Chain) -> List<Text> {
   first = assembly.finds[chain.whole.members[0]].fragment
   names = chain.groups.map(group => marked_name(assembly, group))
   ["{noun} {first}: {details(chain.whole)}", "  {names.join(", ")}"]
-}
-
-fn doubt_lines(assembly: Assembly, chain: Chain) -> List<Text> {
-  var lines = List<Text>()
-  if chain.whole.has_excess_rim() { lines.push("  has more than one full rim") }
-  if chain.whole.mixes_clays() { lines.push("  mixes clays") }
-  for link in chain.whole.exclusions {
-    lines.push("  has fragments that can't share a pot, by {cited(assembly, link)}")
-  }
-
-  lines.push("  was formed by")
-  lines + chain.resemblances.map(link => "    {cited(assembly, link)}")
 }
 
 fn by_layer_lines(counts: Counts) -> List<Text> {

@@ -7,7 +7,7 @@ import /src/main { with_files }
 import /src/model { Dig, Line, Sign }
 import /src/notebook { Notebook }
 import /src/pot_report { pot_report }
-import /src/report { report }
+import /src/vessel_report { vessel_report }
 
 fn reported(report: (Text, Bool)) -> CommandResult {
   (stdout, has_faults) = report
@@ -66,7 +66,7 @@ test "with a minimum, vessels matches the model on a whole season" with scenario
 
 fn both_reports_on(dig: Dig, notes: Str) -> (Text, Text) {
   assembly = Assembly.of(read_finds(dig.finds()), Notebook.read(notes).entries())
-  (report(assembly), pot_report(Census.of(assembly)))
+  (vessel_report(assembly), pot_report(Census.of(assembly)))
 }
 
 // Makes a statement before the dig's other notes, and retracts it after them.

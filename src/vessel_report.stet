@@ -1,0 +1,135 @@
+// The report that `vessels` prints.
+import ./assembly { Assembly }
+import ./faults { contradiction_lines }
+import ./find { Find }
+import ./layers { linked_layers }
+import ./selection { Minimum, left_out, no_minimum, remains, shown_resemblances }
+import ./vessel { Vessel }
+import ./wording {
+  described, details, group_name, labeled, mark, marked_name, percent, printed, section, written,
+}
+
+pub fn vessel_report(assembly: Assembly, min_fragments: Minimum? = none) -> Text {
+  // **Nothing is cut.** It's these five sections, whole, and a sixth just if there's a minimum.
+  spec least = min_fragments else no_minimum
+  claim result.bytes
+    == printed("Vessels", vessel_lines(assembly, least))
+      + ['\n']
+      + printed("Unjoined fragments", unjoined_lines(assembly, least))
+      + ['\n']
+      + printed("Resemblances between groups", resemblance_lines(assembly, least))
+      + ['\n']
+      + printed("Contradictions", contradiction_lines(assembly, least))
+      + ['\n']
+      + printed("Layers linked by joins", layer_lines(assembly, least))
+      + if min_fragments is none {
+        []
+      } else {
+        ['\n'] + printed("Left out", left_out_lines(assembly, least))
+      }
+
+  minimum = min_fragments else no_minimum
+  var sections: List<Text> = [
+    section("Vessels", vessel_lines(assembly, minimum)),
+    section("Unjoined fragments", unjoined_lines(assembly, minimum)),
+    section("Resemblances between groups", resemblance_lines(assembly, minimum)),
+    section("Contradictions", contradiction_lines(assembly, minimum)),
+    section("Layers linked by joins", layer_lines(assembly, minimum)),
+  ]
+
+  if min_fragments is not none {
+    sections.push(section("Left out", left_out_lines(assembly, minimum)))
+  }
+
+  sections.join("\n")
+}
+
+fn vessel_lines(assembly: Assembly, minimum: Minimum) -> List<Text> {
+  // **Every joined fragment that remains is printed once.** A vessel has a heading, and a line of
+  // its members.
+  spec joined = assembly.vessels.filter(vessel => vessel.members.size >= max(2, minimum))
+  claim result.size == 2 * joined.size
+  claim every at, vessel in joined {
+    heads(result[2 * at], vessel, assembly.finds)
+      and lists(result[2 * at + 1], vessel, assembly.finds)
+  }
+
+  // **It reads as in the full report,** since the minimum has no part in its heading.
+  claim every at, vessel in joined { result[2 * at] == heading(assembly, vessel) }
+
+  var lines = List<Text>()
+  for at, vessel in assembly.vessels {
+    spec done = assembly.vessels[..at].filter(each => each.members.size >= max(2, minimum))
+
+    invariant lines.size == 2 * done.size
+
+    if vessel.is_unjoined() or not remains(vessel, minimum) { continue }
+    lines.push(heading(assembly, vessel))
+    lines.push(member_line(assembly, vessel))
+  }
+
+  lines
+}
+
+spec fn heads(line: [u8], vessel: Vessel, finds: [Find]) -> Bool {
+  opaque
+  first = vessel.members.first() else return false
+  line.starts_with(
+    "vessel ".bytes
+      + written(first, finds)
+      + if vessel.is_flagged() { " (flagged): ".bytes } else { ": ".bytes }
+  )
+}
+
+spec fn lists(line: [u8], vessel: Vessel, finds: [Find]) -> Bool {
+  opaque
+  line == "  ".bytes + vessel.members.map(member => written(member, finds)).join(", ")
+}
+
+fn heading(assembly: Assembly, vessel: Vessel) -> Text {
+  claim vessel.members.size == 1 or heads(result, vessel, assembly.finds)
+
+  "{marked_name(assembly, vessel)}: {details(vessel)}"
+}
+
+fn member_line(assembly: Assembly, vessel: Vessel) -> Text {
+  claim lists(result, vessel, assembly.finds)
+
+  fragments = vessel.members.map(member => "{assembly.finds[member].fragment}")
+  "  {fragments.join(", ")}"
+}
+
+fn unjoined_lines(assembly: Assembly, minimum: Minimum) -> List<Text> {
+  // **Every other fragment that remains is printed once,** on a line of its own.
+  spec alone = assembly.vessels.filter(vessel => vessel.members.size == 1 and minimum == 1)
+  claim result.size == alone.size
+  claim every at, vessel in alone {
+    result[at].bytes.starts_with(
+      "fragment ".bytes + written(vessel.members[0], assembly.finds) + ": ".bytes
+    )
+  }
+
+  assembly.vessels
+    .filter(vessel => vessel.is_unjoined() and remains(vessel, minimum))
+    .map(vessel => "{group_name(assembly, vessel)}: {details(vessel)}")
+}
+
+fn resemblance_lines(assembly: Assembly, minimum: Minimum) -> List<Text> {
+  shown_resemblances(assembly, minimum)
+    .map(each => { "{described(assembly, each)}{mark(each.is_contradicted())}" })
+}
+
+fn layer_lines(assembly: Assembly, minimum: Minimum) -> List<Text> {
+  linked_layers(assembly.vessels, minimum).map(linked => {
+    names = linked.vessels.map(position => marked_name(assembly, assembly.vessels[position]))
+    "{labeled("layer", linked.layers)}: {names.join(", ")}"
+  })
+}
+
+fn left_out_lines(assembly: Assembly, minimum: Minimum) -> List<Text> {
+  claim result.is_empty() == every vessel in assembly.vessels { vessel.members.size >= minimum }
+
+  small = left_out(assembly, minimum)
+  if small.groups == 0 { return [] }
+  ["groups {small.groups}; fragments {small.fragments}; rim {percent(small.rim)}"]
+}
