@@ -7,7 +7,7 @@ import ./selection { Minimum, shown_resemblances, shows_contradiction }
 import ./vessel { Vessel }
 import ./wording { citation, cited, described, group_name, percent, quoted_if_needed }
 
-pub fn contradiction_lines(assembly: Assembly, minimum: Minimum) -> List<Text> {
+pub fn contradiction_lines(assembly: Assembly, minimum: Minimum?) -> List<Text> {
   // **Every flag is explained,** however small its vessel is, and the section is empty only if
   // there's no contradiction to show.
   spec explained = assembly.vessels

@@ -1,22 +1,25 @@
 // Layers are linked if one vessel has fragments from each. Only joins make a vessel, so a
 // resemblance links nothing.
-import ./selection { Minimum, remains }
+import ./selection { Minimum, is_large, remains }
 import ./vessel { Vessel, layer_order }
 
 // `vessels` are the positions of those that come from exactly these layers.
 pub data LinkedLayers { layers: List<Text>, vessels: List<Size> }
 
-spec fn belongs_under(layers: [Text], position: Size, vessels: [Vessel], minimum: Int) -> Bool {
-  vessels.get(position) is some(vessel)
-    and vessel.layers == layers
-    and vessel.members.size >= minimum
+spec fn belongs_under(
+  layers: [Text],
+  position: Size,
+  vessels: [Vessel],
+  minimum: Minimum?,
+) -> Bool {
+  vessels.get(position) is some(vessel) and vessel.layers == layers and is_large(vessel, minimum)
 }
 
-pub fn linked_layers(vessels: [Vessel], minimum: Minimum) -> List<LinkedLayers> {
+pub fn linked_layers(vessels: [Vessel], minimum: Minimum?) -> List<LinkedLayers> {
   // Each remaining vessel that spans layers is listed under just those, and no other is listed.
   claim every position, vessel in vessels {
     vessel.layers.size <= 1
-      or vessel.members.size < minimum
+      or not is_large(vessel, minimum)
       or any linked in result { linked.vessels.has(position) }
   }
 
@@ -30,7 +33,7 @@ pub fn linked_layers(vessels: [Vessel], minimum: Minimum) -> List<LinkedLayers> 
   for position, vessel in vessels {
     invariant every at, done in vessels[..position] {
       done.layers.size <= 1
-        or done.members.size < minimum
+        or not is_large(done, minimum)
         or (by_layers.get(done.layers) is some(positions) and positions.has(at))
     }
 

@@ -10,7 +10,7 @@ import ./finds_list { read_finds }
 import ./notebook { Notebook }
 import ./pot_report { pot_report }
 import ./refusal { Refusal }
-import ./selection { Minimum, no_minimum, shows_contradiction }
+import ./selection { Minimum, shows_contradiction }
 import ./vessel_report { vessel_report }
 
 // Reads pottery mending notes, and gathers the fragments into vessels.
@@ -76,7 +76,7 @@ fn run(command: Command) -> u8 {
   claim if succeeds and command is :vessels(_, _, options) {
     any Assembly.of(_, _) returned assembly {
       io.printed() == vessel_report(assembly, options.min_fragments).bytes
-        and result == Int(shows_contradiction(assembly, options.min_fragments else no_minimum))
+        and result == Int(shows_contradiction(assembly, options.min_fragments))
     }
   }
 
@@ -94,7 +94,7 @@ fn run(command: Command) -> u8 {
     :vessels(finds, notes, options) => {
       assembly = read_assembly(finds, notes)
       print(vessel_report(assembly, options.min_fragments))
-      if shows_contradiction(assembly, options.min_fragments else no_minimum) { return 1 }
+      if shows_contradiction(assembly, options.min_fragments) { return 1 }
     }
     :pots(finds, notes) => {
       census = Census.of(read_assembly(finds, notes))

@@ -4,7 +4,6 @@ import ./census { Census }
 import ./chains { Chain }
 import ./counts { Clay, Counts, Tally }
 import ./faults { contradiction_lines, doubt_lines }
-import ./selection { no_minimum }
 import ./wording { details, marked_name, percent, printed, quoted_if_needed, section }
 
 pub fn pot_report(census: Census) -> Text {
@@ -14,7 +13,7 @@ pub fn pot_report(census: Census) -> Text {
       + ['\n']
       + printed("Doubtful chains", doubtful_lines(census))
       + ['\n']
-      + printed("Contradictions", contradiction_lines(census.assembly, no_minimum))
+      + printed("Contradictions", contradiction_lines(census.assembly, minimum: none))
       + ['\n']
       + printed("Count by layer", by_layer_lines(census.counts))
       + ['\n']
@@ -23,7 +22,7 @@ pub fn pot_report(census: Census) -> Text {
   [
     section("Probable pots", probable_lines(census)),
     section("Doubtful chains", doubtful_lines(census)),
-    section("Contradictions", contradiction_lines(census.assembly, no_minimum)),
+    section("Contradictions", contradiction_lines(census.assembly, minimum: none)),
     section("Count by layer", by_layer_lines(census.counts)),
     section("Count by clay", by_clay_lines(census.counts)),
   ].join("\n")

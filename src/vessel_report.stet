@@ -3,32 +3,30 @@ import ./assembly { Assembly }
 import ./faults { contradiction_lines }
 import ./find { Find }
 import ./layers { linked_layers }
-import ./selection { Minimum, left_out, no_minimum, remains, shown_resemblances }
+import ./selection { Minimum, is_large, left_out, remains, shown_resemblances }
 import ./vessel { Vessel }
 import ./wording {
   described, details, group_name, labeled, mark, marked_name, percent, printed, section, written,
 }
 
-pub fn vessel_report(assembly: Assembly, min_fragments: Minimum? = none) -> Text {
+pub fn vessel_report(assembly: Assembly, minimum: Minimum? = none) -> Text {
   // **Nothing is cut.** It's these five sections, whole, and a sixth just if there's a minimum.
-  spec least = min_fragments else no_minimum
   claim result.bytes
-    == printed("Vessels", vessel_lines(assembly, least))
+    == printed("Vessels", vessel_lines(assembly, minimum))
       + ['\n']
-      + printed("Unjoined fragments", unjoined_lines(assembly, least))
+      + printed("Unjoined fragments", unjoined_lines(assembly, minimum))
       + ['\n']
-      + printed("Resemblances between groups", resemblance_lines(assembly, least))
+      + printed("Resemblances between groups", resemblance_lines(assembly, minimum))
       + ['\n']
-      + printed("Contradictions", contradiction_lines(assembly, least))
+      + printed("Contradictions", contradiction_lines(assembly, minimum))
       + ['\n']
-      + printed("Layers linked by joins", layer_lines(assembly, least))
-      + if min_fragments is none {
+      + printed("Layers linked by joins", layer_lines(assembly, minimum))
+      + if minimum is none {
         []
       } else {
-        ['\n'] + printed("Left out", left_out_lines(assembly, least))
+        ['\n'] + printed("Left out", left_out_lines(assembly, minimum))
       }
 
-  minimum = min_fragments else no_minimum
   var sections: List<Text> = [
     section("Vessels", vessel_lines(assembly, minimum)),
     section("Unjoined fragments", unjoined_lines(assembly, minimum)),
@@ -37,17 +35,18 @@ pub fn vessel_report(assembly: Assembly, min_fragments: Minimum? = none) -> Text
     section("Layers linked by joins", layer_lines(assembly, minimum)),
   ]
 
-  if min_fragments is not none {
+  if minimum is not none {
     sections.push(section("Left out", left_out_lines(assembly, minimum)))
   }
 
   sections.join("\n")
 }
 
-fn vessel_lines(assembly: Assembly, minimum: Minimum) -> List<Text> {
+fn vessel_lines(assembly: Assembly, minimum: Minimum?) -> List<Text> {
   // **Every joined fragment that remains is printed once.** A vessel has a heading, and a line of
   // its members.
-  spec joined = assembly.vessels.filter(vessel => vessel.members.size >= max(2, minimum))
+  spec joined =
+    assembly.vessels.filter(vessel => vessel.members.size >= 2 and is_large(vessel, minimum))
   claim result.size == 2 * joined.size
   claim every at, vessel in joined {
     heads(result[2 * at], vessel, assembly.finds)
@@ -59,7 +58,8 @@ fn vessel_lines(assembly: Assembly, minimum: Minimum) -> List<Text> {
 
   var lines = List<Text>()
   for at, vessel in assembly.vessels {
-    spec done = assembly.vessels[..at].filter(each => each.members.size >= max(2, minimum))
+    spec done =
+      assembly.vessels[..at].filter(each => each.members.size >= 2 and is_large(each, minimum))
 
     invariant lines.size == 2 * done.size
 
@@ -99,9 +99,10 @@ fn member_line(assembly: Assembly, vessel: Vessel) -> Text {
   "  {fragments.join(", ")}"
 }
 
-fn unjoined_lines(assembly: Assembly, minimum: Minimum) -> List<Text> {
+fn unjoined_lines(assembly: Assembly, minimum: Minimum?) -> List<Text> {
   // **Every other fragment that remains is printed once,** on a line of its own.
-  spec alone = assembly.vessels.filter(vessel => vessel.members.size == 1 and minimum == 1)
+  spec alone =
+    assembly.vessels.filter(vessel => vessel.members.size == 1 and is_large(vessel, minimum))
   claim result.size == alone.size
   claim every at, vessel in alone {
     result[at].bytes.starts_with(
@@ -114,20 +115,20 @@ fn unjoined_lines(assembly: Assembly, minimum: Minimum) -> List<Text> {
     .map(vessel => "{group_name(assembly, vessel)}: {details(vessel)}")
 }
 
-fn resemblance_lines(assembly: Assembly, minimum: Minimum) -> List<Text> {
+fn resemblance_lines(assembly: Assembly, minimum: Minimum?) -> List<Text> {
   shown_resemblances(assembly, minimum)
     .map(each => { "{described(assembly, each)}{mark(each.is_contradicted())}" })
 }
 
-fn layer_lines(assembly: Assembly, minimum: Minimum) -> List<Text> {
+fn layer_lines(assembly: Assembly, minimum: Minimum?) -> List<Text> {
   linked_layers(assembly.vessels, minimum).map(linked => {
     names = linked.vessels.map(position => marked_name(assembly, assembly.vessels[position]))
     "{labeled("layer", linked.layers)}: {names.join(", ")}"
   })
 }
 
-fn left_out_lines(assembly: Assembly, minimum: Minimum) -> List<Text> {
-  claim result.is_empty() == every vessel in assembly.vessels { vessel.members.size >= minimum }
+fn left_out_lines(assembly: Assembly, minimum: Minimum?) -> List<Text> {
+  claim result.is_empty() == every vessel in assembly.vessels { is_large(vessel, minimum) }
 
   small = left_out(assembly, minimum)
   if small.groups == 0 { return [] }
