@@ -151,14 +151,3 @@ pub fn Assembly.statement(self, link: Link) -> Statement {
     right: @finds[link.right].fragment,
   }
 }
-
-pub fn Assembly.has_contradictions(self) -> Bool {
-  claim result
-    == ((any vessel in @vessels { cannot_be_one_pot(vessel.members, @finds, @links) })
-      or (any resemblance in @resemblances { resemblance.objections.size > 0 })
-      or @stray_retractions.size > 0)
-
-  @vessels.any(vessel => vessel.is_flagged())
-    or @resemblances.any(each => each.is_contradicted())
-    or not @stray_retractions.is_empty()
-}

@@ -34,11 +34,8 @@ pub fn Census.of(take assembly: Assembly) -> Census {
   Census { assembly, chains, pots, counts }
 }
 
-pub fn Census.has_faults(self) -> Bool {
-  claim result
-    == (@assembly.has_contradictions() or any chain in @chains {
-      cannot_be_one_pot(chain.whole.members, @assembly.finds, @assembly.links)
-    })
-
-  @chains.any(chain => chain.is_doubtful()) or @assembly.has_contradictions()
+pub spec fn Census.has_doubtful_chain(self) -> Bool {
+  any chain in @chains {
+    cannot_be_one_pot(chain.whole.members, @assembly.finds, @assembly.links)
+  }
 }

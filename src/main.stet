@@ -12,6 +12,7 @@ import ./pot_report { pot_report }
 import ./refusal { Refusal }
 import ./selection { Minimum, shows_contradiction }
 import ./vessel_report { vessel_report }
+import ./wording { Report }
 
 // Reads pottery mending notes, and gathers the fragments into vessels.
 type Command =
@@ -46,6 +47,12 @@ fn print(text: Str) {
   }
 }
 
+// Returns the exit code.
+fn print_report(report: Report) -> u8 {
+  print(report.text)
+  if report.has_faults { 1 } else { 0 }
+}
+
 spec fn notes_file(command: Command) -> cli.File {
   match command {
     :vessels(_, notes, _) | :pots(_, notes) | :expand(notes) => notes
@@ -75,7 +82,7 @@ fn run(command: Command) -> u8 {
   // **The whole report is printed,** and the exit code says whether it has a contradiction.
   claim if succeeds and command is :vessels(_, _, options) {
     any Assembly.of(_, _) returned assembly {
-      io.printed() == vessel_report(assembly, options.min_fragments).bytes
+      io.printed() == vessel_report(assembly, options.min_fragments).text.bytes
         and result == Int(shows_contradiction(assembly, options.min_fragments))
     }
   }
@@ -84,27 +91,21 @@ fn run(command: Command) -> u8 {
     any Assembly.of(_, _) returned assembly {
       any Census.of(_) returned census {
         census.assembly == assembly
-          and io.printed() == pot_report(census).bytes
-          and result == Int(census.has_faults())
+          and io.printed() == pot_report(census).text.bytes
+          and result == Int(census.has_doubtful_chain() or shows_contradiction(assembly, none))
       }
     }
   }
 
   match command {
-    :vessels(finds, notes, options) => {
-      assembly = read_assembly(finds, notes)
-      print(vessel_report(assembly, options.min_fragments))
-      if shows_contradiction(assembly, options.min_fragments) { return 1 }
+    :vessels(finds, notes, options) =>
+      print_report(vessel_report(read_assembly(finds, notes), options.min_fragments))
+    :pots(finds, notes) => print_report(pot_report(Census.of(read_assembly(finds, notes))))
+    :expand(notes) => {
+      print(Notebook.read(read_text(notes)).expanded())
+      0
     }
-    :pots(finds, notes) => {
-      census = Census.of(read_assembly(finds, notes))
-      print(pot_report(census))
-      if census.has_faults() { return 1 }
-    }
-    :expand(notes) => print(Notebook.read(read_text(notes)).expanded())
   }
-
-  0
 }
 
 fn main() -> u8 {

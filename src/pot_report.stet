@@ -4,11 +4,12 @@ import ./census { Census }
 import ./chains { Chain }
 import ./counts { Clay, Counts, Tally }
 import ./faults { contradiction_lines, doubt_lines }
-import ./wording { details, marked_name, percent, printed, quoted_if_needed, section }
+import ./selection { shows_contradiction }
+import ./wording { Report, details, marked_name, percent, printed, quoted_if_needed, section }
 
-pub fn pot_report(census: Census) -> Text {
+pub fn pot_report(census: Census) -> Report {
   // **Nothing is cut.** It's these five sections, whole, and nothing else.
-  claim result.bytes
+  claim result.text.bytes
     == printed("Probable pots", probable_lines(census))
       + ['\n']
       + printed("Doubtful chains", doubtful_lines(census))
@@ -19,13 +20,23 @@ pub fn pot_report(census: Census) -> Text {
       + ['\n']
       + printed("Count by clay", by_clay_lines(census.counts))
 
-  [
+  claim result.has_faults
+    == (census.has_doubtful_chain() or shows_contradiction(census.assembly, minimum: none))
+
+  doubts = doubtful_lines(census)
+  contradictions = contradiction_lines(census.assembly, minimum: none)
+  sections = [
     section("Probable pots", probable_lines(census)),
-    section("Doubtful chains", doubtful_lines(census)),
-    section("Contradictions", contradiction_lines(census.assembly, minimum: none)),
+    section("Doubtful chains", doubts),
+    section("Contradictions", contradictions),
     section("Count by layer", by_layer_lines(census.counts)),
     section("Count by clay", by_clay_lines(census.counts)),
-  ].join("\n")
+  ]
+
+  Report {
+    text: sections.join("\n"),
+    has_faults: not doubts.is_empty() or not contradictions.is_empty(),
+  }
 }
 
 fn probable_lines(census: Census) -> List<Text> {
@@ -35,6 +46,8 @@ fn probable_lines(census: Census) -> List<Text> {
 }
 
 fn doubtful_lines(census: Census) -> List<Text> {
+  claim result.is_empty() != census.has_doubtful_chain()
+
   census.chains
     .filter(chain => chain.is_doubtful())
     .flat_map(

@@ -1,6 +1,8 @@
 import ./fixtures { assembly_of, lines_under }
 
-fn pots(finds: [Str], notes: [Str]) -> Text { pot_report(Census.of(assembly_of(finds, notes))) }
+fn pots(finds: [Str], notes: [Str]) -> Text {
+  pot_report(Census.of(assembly_of(finds, notes))).text
+}
 
 test "a probable pot has its groups' rim, clay and layers" {
   finds = ["10.1,10,grey,12.5", "9.2,topsoil,,", "9.10,9,,20", "7.1,,,", "7.2,,,", "8.1,,,"]

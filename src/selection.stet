@@ -36,20 +36,14 @@ pub fn shown_resemblances(assembly: Assembly, minimum: Minimum?) -> List<Resembl
 }
 
 // A flagged vessel counts however small it is, since SPEC.md has it always flagged.
-pub fn shows_contradiction(assembly: Assembly, minimum: Minimum?) -> Bool {
-  claim result
-    == ((any vessel in assembly.vessels {
-      cannot_be_one_pot(vessel.members, assembly.finds, assembly.links)
+pub spec fn shows_contradiction(assembly: Assembly, minimum: Minimum?) -> Bool {
+  (any vessel in assembly.vessels {
+    cannot_be_one_pot(vessel.members, assembly.finds, assembly.links)
+  })
+    or (any each in assembly.resemblances {
+      each.objections.size > 0 and touches_large(each, assembly.vessels, minimum)
     })
-      or (any each in assembly.resemblances {
-        each.objections.size > 0 and touches_large(each, assembly.vessels, minimum)
-      })
-      or assembly.stray_retractions.size > 0)
-  claim if minimum is none | some(1) { result == assembly.has_contradictions() }
-
-  assembly.vessels.any(vessel => vessel.is_flagged())
-    or shown_resemblances(assembly, minimum).any(each => each.is_contradicted())
-    or not assembly.stray_retractions.is_empty()
+    or assembly.stray_retractions.size > 0
 }
 
 pub data LeftOut { groups: Int, fragments: Int, rim: Percent }

@@ -3,15 +3,16 @@ import ./assembly { Assembly }
 import ./faults { contradiction_lines }
 import ./find { Find }
 import ./layers { linked_layers }
-import ./selection { Minimum, is_large, left_out, remains, shown_resemblances }
+import ./selection { Minimum, is_large, left_out, remains, shown_resemblances, shows_contradiction }
 import ./vessel { Vessel }
 import ./wording {
-  described, details, group_name, labeled, mark, marked_name, percent, printed, section, written,
+  Report, described, details, group_name, labeled, mark, marked_name, percent, printed, section,
+  written,
 }
 
-pub fn vessel_report(assembly: Assembly, minimum: Minimum? = none) -> Text {
+pub fn vessel_report(assembly: Assembly, minimum: Minimum?) -> Report {
   // **Nothing is cut.** It's these five sections, whole, and a sixth just if there's a minimum.
-  claim result.bytes
+  claim result.text.bytes
     == printed("Vessels", vessel_lines(assembly, minimum))
       + ['\n']
       + printed("Unjoined fragments", unjoined_lines(assembly, minimum))
@@ -27,11 +28,14 @@ pub fn vessel_report(assembly: Assembly, minimum: Minimum? = none) -> Text {
         ['\n'] + printed("Left out", left_out_lines(assembly, minimum))
       }
 
+  claim result.has_faults == shows_contradiction(assembly, minimum)
+
+  contradictions = contradiction_lines(assembly, minimum)
   var sections: List<Text> = [
     section("Vessels", vessel_lines(assembly, minimum)),
     section("Unjoined fragments", unjoined_lines(assembly, minimum)),
     section("Resemblances between groups", resemblance_lines(assembly, minimum)),
-    section("Contradictions", contradiction_lines(assembly, minimum)),
+    section("Contradictions", contradictions),
     section("Layers linked by joins", layer_lines(assembly, minimum)),
   ]
 
@@ -39,7 +43,7 @@ pub fn vessel_report(assembly: Assembly, minimum: Minimum? = none) -> Text {
     sections.push(section("Left out", left_out_lines(assembly, minimum)))
   }
 
-  sections.join("\n")
+  Report { text: sections.join("\n"), has_faults: not contradictions.is_empty() }
 }
 
 fn vessel_lines(assembly: Assembly, minimum: Minimum?) -> List<Text> {

@@ -2,7 +2,7 @@ import csv
 import ./fixtures { assembly_of, lines_under }
 
 fn vessels(finds: [Str], notes: [Str], minimum: Minimum? = none) -> Text {
-  vessel_report(assembly_of(finds, notes), minimum)
+  vessel_report(assembly_of(finds, notes), minimum).text
 }
 
 test "a vessel has its fragments' rim, clay and layers" {

@@ -6,6 +6,9 @@ import ./groups { Link }
 import ./resemblance { Resemblance }
 import ./vessel { Vessel }
 
+// `has_faults` says whether the text lists a contradiction or a doubtful chain.
+pub data Report { text: Text, has_faults: Bool }
+
 pub spec fn printed(title: Str, lines: [Text]) -> [u8] {
   if lines.size == 0 { return "{title}\n  none\n".bytes }
   "{title}\n".bytes + lines.flat_map(line => "  {printf.replace_control_chars(line)}\n".bytes)

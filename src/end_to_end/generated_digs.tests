@@ -8,6 +8,7 @@ import /src/model { Dig, Line, Sign }
 import /src/notebook { Notebook }
 import /src/pot_report { pot_report }
 import /src/vessel_report { vessel_report }
+import /src/wording { Report }
 
 fn reported(report: (Text, Bool)) -> CommandResult {
   (stdout, has_faults) = report
@@ -64,9 +65,9 @@ test "with a minimum, vessels matches the model on a whole season" with scenario
   expect_model_reports(Dig.season(1, 400), each(1, 2, 3, 4, 1_000_000))
 }
 
-fn both_reports_on(dig: Dig, notes: Str) -> (Text, Text) {
+fn both_reports_on(dig: Dig, notes: Str) -> (Report, Report) {
   assembly = Assembly.of(read_finds(dig.finds()), Notebook.read(notes).entries())
-  (vessel_report(assembly), pot_report(Census.of(assembly)))
+  (vessel_report(assembly, minimum: none), pot_report(Census.of(assembly)))
 }
 
 // Makes a statement before the dig's other notes, and retracts it after them.
