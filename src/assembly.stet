@@ -1,9 +1,9 @@
 // Puts the finds and the notes together.
-import ./find { Find, are_in_order }
-import ./groups {
-  Group, Link, all_within, gather, has_its_links, is_about_two_finds, is_joined_up, is_tidy,
-  keeps_joins_whole, links_between, stands_for,
+import ./components {
+  Component, gather, has_its_links, is_joined_up, is_nonempty_sorted_set, keeps_joins_whole,
 }
+import ./find { Find, are_in_order }
+import ./links { Link, all_within, is_about_two_finds, links_between, stands_for }
 import ./note { Statement }
 import ./resemblance { Resemblance, are_all_listed, is_judged, resemblances }
 import ./retractions { Entry, standing, stands, strays }
@@ -20,12 +20,12 @@ pub type Assembly {
   claim are_in_order(@finds)
   claim all_within(@links, @finds.size)
 
-  // **One vessel each.** The vessels are groups, as `gather` describes them.
+  // **One vessel each.** The vessels are components, as `gather` describes them.
   claim every position in 0..@finds.size {
     any vessel in @vessels { vessel.members.has(position) }
   }
   claim are_disjoint(@vessels)
-  claim every vessel in @vessels { is_tidy(vessel.members, @finds.size) }
+  claim every vessel in @vessels { is_nonempty_sorted_set(vessel.members, @finds.size) }
   claim every vessel in @vessels {
     keeps_joins_whole(vessel.members, @links) and is_joined_up(vessel.members, @links)
   }
@@ -81,7 +81,7 @@ pub fn Assembly.of(finds: [Find], entries: [Entry]) -> Assembly {
     if stands(entry, entries) { is_about_two_finds(entry.statement, finds) }
   }
 
-  // The vessels are the groups that these finds and the standing statements make.
+  // The vessels are the components that these finds and the standing statements make.
   claim if succeeds {
     result.finds == finds and result.links == links_between(finds, standing(entries))
   }
@@ -90,7 +90,7 @@ pub fn Assembly.of(finds: [Find], entries: [Entry]) -> Assembly {
   claim if succeeds { result.stray_retractions == strays(entries) }
   claim if succeeds {
     result.vessels.map(vessel => vessel.members)
-      == gather(finds.size, result.links).map(group => group.members)
+      == gather(finds.size, result.links).map(component => component.members)
   }
 
   kept = standing(entries)
@@ -116,30 +116,30 @@ pub fn Assembly.of(finds: [Find], entries: [Entry]) -> Assembly {
 pub fn vessels_of(finds: [Find], links: [Link]) -> List<Vessel> {
   proved require all_within(links, finds.size)
   claim result.map(vessel => vessel.members)
-    == gather(finds.size, links).map(group => group.members)
+    == gather(finds.size, links).map(component => component.members)
   claim every vessel in result {
     vessel.is_flagged() == cannot_be_one_pot(vessel.members, finds, links)
   }
 
   claim every vessel in result { has_its_joins(vessel, links) and vessel.sums_up(finds) }
 
-  groups = gather(finds.size, links)
-  vessels = groups.map(group => Vessel.of(group, finds))
+  components = gather(finds.size, links)
+  vessels = components.map(component => Vessel.of(component, finds))
   prove every at, vessel in vessels {
     vessel.is_flagged() == cannot_be_one_pot(vessel.members, finds, links)
       and has_its_joins(vessel, links)
   } by {
-    sorts_its_links(groups[at], vessel, links)
+    sorts_its_links(components[at], vessel, links)
   }
 
   vessels
 }
 
-proof fn sorts_its_links(group: Group, vessel: Vessel, links: [Link]) {
-  require has_its_links(group, links), keeps_joins_whole(group.members, links)
-  require vessel.members == group.members
-  require vessel.joins == group.links.filter(link => link.relation == :joins)
-  require vessel.exclusions == group.links.filter(link => link.relation == :excludes)
+proof fn sorts_its_links(component: Component, vessel: Vessel, links: [Link]) {
+  require has_its_links(component, links), keeps_joins_whole(component.members, links)
+  require vessel.members == component.members
+  require vessel.joins == component.links.filter(link => link.relation == :joins)
+  require vessel.exclusions == component.links.filter(link => link.relation == :excludes)
   claim has_its_joins(vessel, links)
   claim vessel.exclusions.is_empty() != has_exclusion(vessel.members, links)
 }

@@ -2,7 +2,8 @@
 part proofs/chains
 
 import ./assembly { Assembly, cannot_be_one_pot, vessels_of }
-import ./groups { Link, is_joined_up, is_tidy, keeps_joins_whole, parts_no_join }
+import ./components { is_joined_up, is_nonempty_sorted_set, keeps_joins_whole, parts_no_join }
+import ./links { Link }
 import ./resemblance { Resemblance, vessel_positions }
 import ./vessel { Vessel, are_disjoint }
 
@@ -36,7 +37,7 @@ spec fn hangs_together(members: [Size], links: [Link]) -> Bool {
 
 // Whether `whole` is all that's connected to one fragment, and is flagged just if it should be.
 spec fn is_taken_whole(whole: Vessel, assembly: Assembly) -> Bool {
-  is_tidy(whole.members, assembly.finds.size)
+  is_nonempty_sorted_set(whole.members, assembly.finds.size)
     and hangs_together(whole.members, assembly.links)
     and whole.sums_up(assembly.finds)
     and whole.is_flagged() == cannot_be_one_pot(whole.members, assembly.finds, assembly.links)
@@ -168,7 +169,7 @@ pub fn pots_in(assembly: Assembly, chains: [Chain]) -> List<Vessel> {
   }
 
   claim every pot in result {
-    is_tidy(pot.members, assembly.finds.size) and pot.sums_up(assembly.finds)
+    is_nonempty_sorted_set(pot.members, assembly.finds.size) and pot.sums_up(assembly.finds)
   }
 
   claim every pot: Vessel { result.has(pot) == is_pot(pot, assembly.vessels, chains) }

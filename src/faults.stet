@@ -1,7 +1,7 @@
 // Words what's wrong with a dig: the Contradictions of both reports, and the doubts about a chain.
 import ./assembly { Assembly }
 import ./chains { Chain }
-import ./groups { Link }
+import ./links { Link }
 import ./resemblance { Objection }
 import ./selection { Minimum, shown_resemblances, shows_contradiction }
 import ./vessel { Vessel }

@@ -1,6 +1,6 @@
 // Resemblances between different vessels. They merge nothing, but they can be contradicted.
 import ./find { Percent, full_rim }
-import ./groups { Link }
+import ./links { Link }
 import ./vessel { Vessel, are_disjoint }
 
 // `left` and `right` are positions in the list of vessels.

@@ -3,8 +3,9 @@
 import ./assembly { Assembly, cannot_be_one_pot }
 import ./census { Census }
 import ./chains { is_pot }
+import ./components { parts_no_join }
 import ./find { Find, are_in_order }
-import ./groups { is_listed, parts_no_join, stands_for }
+import ./links { is_listed, stands_for }
 import ./note { Fragment, Statement }
 import ./retractions { Entry, erasing_leaves_standing, says_the_same, stands }
 import ./vessel { Vessel }

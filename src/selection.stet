@@ -3,8 +3,8 @@
 part proofs/selection
 
 import ./assembly { Assembly, cannot_be_one_pot }
+import ./components { is_nonempty_sorted_set }
 import ./find { Percent }
-import ./groups { is_tidy }
 import ./resemblance { Resemblance }
 import ./vessel { Vessel }
 

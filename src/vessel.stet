@@ -1,6 +1,7 @@
 // What the finds list says of one group. Here a fragment that nothing joins is a vessel too.
+import ./components { Component }
 import ./find { Find, Percent, full_rim }
-import ./groups { Group, Link }
+import ./links { Link }
 
 pub type Vessel {
   pub readonly members: List<Size>,
@@ -50,23 +51,23 @@ spec fn has_layer(members: [Size], finds: [Find], name: Text) -> Bool {
   any member in members { finds.get(member)?.layer == name }
 }
 
-pub fn Vessel.of(group: Group, finds: [Find]) -> Vessel {
-  proved require every member in group.members { member < finds.size }
+pub fn Vessel.of(component: Component, finds: [Find]) -> Vessel {
+  proved require every member in component.members { member < finds.size }
 
-  claim result.members == group.members
-  claim result.joins == group.links.filter(link => link.relation == :joins)
-  claim result.exclusions == group.links.filter(link => link.relation == :excludes)
+  claim result.members == component.members
+  claim result.joins == component.links.filter(link => link.relation == :joins)
+  claim result.exclusions == component.links.filter(link => link.relation == :excludes)
   claim result.sums_up(finds)
-  claim result.has_excess_rim() == is_over_one_rim(group.members, finds)
-  claim result.mixes_clays() == has_two_clays(group.members, finds)
+  claim result.has_excess_rim() == is_over_one_rim(component.members, finds)
+  claim result.mixes_clays() == has_two_clays(component.members, finds)
 
   Vessel {
-    members: group.members,
-    joins: group.links.filter(link => link.relation == :joins),
-    exclusions: group.links.filter(link => link.relation == :excludes),
-    rim: group.members.sum(member => finds[member].rim),
-    clays: clays_of(group.members, finds),
-    layers: layers_of(group.members, finds),
+    members: component.members,
+    joins: component.links.filter(link => link.relation == :joins),
+    exclusions: component.links.filter(link => link.relation == :excludes),
+    rim: component.members.sum(member => finds[member].rim),
+    clays: clays_of(component.members, finds),
+    layers: layers_of(component.members, finds),
   }
 }
 

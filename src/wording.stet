@@ -2,7 +2,7 @@
 import printf
 import ./assembly { Assembly }
 import ./find { Find, Percent }
-import ./groups { Link }
+import ./links { Link }
 import ./resemblance { Resemblance }
 import ./vessel { Vessel }
 

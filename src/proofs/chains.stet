@@ -12,7 +12,7 @@ proof fn has_two_groups(whole: Vessel, resemblance: Resemblance, assembly: Assem
 
 proof fn takes_it_whole(whole: Vessel, assembly: Assembly, links: [Link]) {
   require links == assembly.links.map(link => as_if_joined(link))
-  require is_tidy(whole.members, assembly.finds.size), whole.sums_up(assembly.finds)
+  require is_nonempty_sorted_set(whole.members, assembly.finds.size), whole.sums_up(assembly.finds)
   require keeps_joins_whole(whole.members, links), is_joined_up(whole.members, links)
   require whole.is_flagged() == cannot_be_one_pot(whole.members, assembly.finds, links)
   claim is_taken_whole(whole, assembly)

@@ -46,7 +46,7 @@ spec fn share(members: [Size], position: Int, amount: Int) -> Int {
 }
 
 proof fn sum_by_positions(members: [Size], count: Int, of_fragment: fn(Int) -> Int) {
-  require is_tidy(members, count)
+  require is_nonempty_sorted_set(members, count)
   claim members.sum(member => of_fragment(member))
     == range_list(0, count).sum(at => share(members, at, of_fragment(at)))
 
