@@ -1,4 +1,5 @@
 // Puts the finds and the notes together.
+import ./cluster { Cluster, Group, are_disjoint, has_two_clays, is_over_one_rim }
 import ./components {
   Component, gather, has_its_links, is_joined_up, is_nonempty_sorted_set, keeps_joins_whole,
 }
@@ -7,12 +8,11 @@ import ./links { Link, all_within, is_about_two_finds, links_between, stands_for
 import ./note { Statement }
 import ./resemblance { Resemblance, are_all_listed, is_judged, resemblances }
 import ./retractions { Entry, standing, stands, strays }
-import ./vessel { Vessel, are_disjoint, has_two_clays, is_over_one_rim }
 
 pub type Assembly {
   pub readonly finds: List<Find>,
   pub readonly links: List<Link>,
-  pub readonly vessels: List<Vessel>,
+  pub readonly groups: List<Group>,
   pub readonly resemblances: List<Resemblance>,
   pub readonly stray_retractions: List<Entry>,
 }
@@ -20,29 +20,29 @@ pub type Assembly {
   claim are_in_order(@finds)
   claim all_within(@links, @finds.size)
 
-  // **One vessel each.** The vessels are components, as `gather` describes them.
+  // **One group each.** The groups are components, as `gather` describes them.
   claim every position in 0..@finds.size {
-    any vessel in @vessels { vessel.members.has(position) }
+    any group in @groups { group.members.has(position) }
   }
-  claim are_disjoint(@vessels)
-  claim every vessel in @vessels { is_nonempty_sorted_set(vessel.members, @finds.size) }
-  claim every vessel in @vessels {
-    keeps_joins_whole(vessel.members, @links) and is_joined_up(vessel.members, @links)
-  }
-
-  // **Always flagged.** A vessel is flagged if it can't be one pot, and only then.
-  claim every vessel in @vessels {
-    vessel.is_flagged() == cannot_be_one_pot(vessel.members, @finds, @links)
+  claim are_disjoint(@groups)
+  claim every group in @groups { is_nonempty_sorted_set(group.members, @finds.size) }
+  claim every group in @groups {
+    keeps_joins_whole(group.members, @links) and is_joined_up(group.members, @links)
   }
 
-  // **With its notes.** A vessel has every standing join of its fragments, and no other.
-  claim every vessel in @vessels { has_its_joins(vessel, @links) }
+  // **Always flagged.** A group is flagged if it can't be one pot, and only then.
+  claim every group in @groups {
+    group.is_flagged() == cannot_be_one_pot(group.members, @finds, @links)
+  }
 
-  // **Resemblances are judged,** by the rims and clays of both vessels' fragments, and by the
+  // **With its notes.** A group has every standing join of its fragments, and no other.
+  claim every group in @groups { has_its_joins(group, @links) }
+
+  // **Resemblances are judged,** by the rims and clays of both groups' fragments, and by the
   // notes.
-  claim every vessel in @vessels { vessel.sums_up(@finds) }
-  claim every resemblance in @resemblances { is_judged(resemblance, @vessels, @links) }
-  claim are_all_listed(@resemblances, @vessels, @links)
+  claim every group in @groups { group.sums_up(@finds) }
+  claim every resemblance in @resemblances { is_judged(resemblance, @groups, @links) }
+  claim are_all_listed(@resemblances, @groups, @links)
 
 pub spec fn cannot_be_one_pot(members: [Size], finds: [Find], links: [Link]) -> Bool {
   is_over_one_rim(members, finds) or has_two_clays(members, finds) or has_exclusion(members, links)
@@ -54,10 +54,10 @@ spec fn has_exclusion(members: [Size], links: [Link]) -> Bool {
   }
 }
 
-spec fn has_its_joins(vessel: Vessel, links: [Link]) -> Bool {
+spec fn has_its_joins(cluster: Cluster, links: [Link]) -> Bool {
   every link: Link {
-    vessel.joins.has(link)
-      == (links.has(link) and link.relation == :joins and vessel.members.has(link.left))
+    cluster.joins.has(link)
+      == (links.has(link) and link.relation == :joins and cluster.members.has(link.left))
   }
 }
 
@@ -81,7 +81,7 @@ pub fn Assembly.of(finds: [Find], entries: [Entry]) -> Assembly {
     if stands(entry, entries) { is_about_two_finds(entry.statement, finds) }
   }
 
-  // The vessels are the components that these finds and the standing statements make.
+  // The groups are the components that these finds and the standing statements make.
   claim if succeeds {
     result.finds == finds and result.links == links_between(finds, standing(entries))
   }
@@ -89,7 +89,7 @@ pub fn Assembly.of(finds: [Find], entries: [Entry]) -> Assembly {
   claim if succeeds { result.follows(entries) }
   claim if succeeds { result.stray_retractions == strays(entries) }
   claim if succeeds {
-    result.vessels.map(vessel => vessel.members)
+    result.groups.map(group => group.members)
       == gather(finds.size, result.links).map(component => component.members)
   }
 
@@ -103,45 +103,45 @@ pub fn Assembly.of(finds: [Find], entries: [Entry]) -> Assembly {
     any entry in kept { stands_for(link, entry, finds) }
   }
 
-  vessels = vessels_of(finds, links)
+  groups = clusters_of(finds, links)
   Assembly {
     finds,
     links,
-    vessels,
-    resemblances: resemblances(vessels, links),
+    groups,
+    resemblances: resemblances(groups, links),
     stray_retractions: strays(entries),
   }
 }
 
-pub fn vessels_of(finds: [Find], links: [Link]) -> List<Vessel> {
+pub fn clusters_of(finds: [Find], links: [Link]) -> List<Cluster> {
   proved require all_within(links, finds.size)
-  claim result.map(vessel => vessel.members)
+  claim result.map(cluster => cluster.members)
     == gather(finds.size, links).map(component => component.members)
-  claim every vessel in result {
-    vessel.is_flagged() == cannot_be_one_pot(vessel.members, finds, links)
+  claim every cluster in result {
+    cluster.is_flagged() == cannot_be_one_pot(cluster.members, finds, links)
   }
 
-  claim every vessel in result { has_its_joins(vessel, links) and vessel.sums_up(finds) }
+  claim every cluster in result { has_its_joins(cluster, links) and cluster.sums_up(finds) }
 
   components = gather(finds.size, links)
-  vessels = components.map(component => Vessel.of(component, finds))
-  prove every at, vessel in vessels {
-    vessel.is_flagged() == cannot_be_one_pot(vessel.members, finds, links)
-      and has_its_joins(vessel, links)
+  clusters = components.map(component => Cluster.of(component, finds))
+  prove every at, cluster in clusters {
+    cluster.is_flagged() == cannot_be_one_pot(cluster.members, finds, links)
+      and has_its_joins(cluster, links)
   } by {
-    sorts_its_links(components[at], vessel, links)
+    sorts_its_links(components[at], cluster, links)
   }
 
-  vessels
+  clusters
 }
 
-proof fn sorts_its_links(component: Component, vessel: Vessel, links: [Link]) {
+proof fn sorts_its_links(component: Component, cluster: Cluster, links: [Link]) {
   require has_its_links(component, links), keeps_joins_whole(component.members, links)
-  require vessel.members == component.members
-  require vessel.joins == component.links.filter(link => link.relation == :joins)
-  require vessel.exclusions == component.links.filter(link => link.relation == :excludes)
-  claim has_its_joins(vessel, links)
-  claim vessel.exclusions.is_empty() != has_exclusion(vessel.members, links)
+  require cluster.members == component.members
+  require cluster.joins == component.links.filter(link => link.relation == :joins)
+  require cluster.exclusions == component.links.filter(link => link.relation == :excludes)
+  claim has_its_joins(cluster, links)
+  claim cluster.exclusions.is_empty() != has_exclusion(cluster.members, links)
 }
 
 pub fn Assembly.statement(self, link: Link) -> Statement {

@@ -1,20 +1,20 @@
 // Works out how many pots an assembly has.
 import ./assembly { Assembly, cannot_be_one_pot }
 import ./chains { Chain, are_chains_in, chains_in, is_pot, pots_in }
+import ./cluster { Pot, are_disjoint }
 import ./counts { Counts }
-import ./vessel { Vessel, are_disjoint }
 
 pub type Census {
   pub readonly assembly: Assembly,
   pub readonly chains: List<Chain>,
-  pub readonly pots: List<Vessel>,
+  pub readonly pots: List<Pot>,
   pub readonly counts: Counts,
 }
   // **Chains are judged whole.** Every resemblance between groups is in one of them.
   claim are_chains_in(@chains, @assembly)
 
   // **One pot each.** A pot is a chain that isn't doubtful, or a group outside all of those.
-  claim every pot: Vessel { @pots.has(pot) == is_pot(pot, @assembly.vessels, @chains) }
+  claim every pot: Pot { @pots.has(pot) == is_pot(pot, @assembly.groups, @chains) }
   claim every position in 0..@assembly.finds.size {
     any pot in @pots { pot.members.has(position) }
   }

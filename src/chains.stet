@@ -1,15 +1,15 @@
 // A chain is all the groups that resemblances connect. They stay separate groups in the assembly.
 part proofs/chains
 
-import ./assembly { Assembly, cannot_be_one_pot, vessels_of }
+import ./assembly { Assembly, cannot_be_one_pot, clusters_of }
+import ./cluster { Cluster, Group, Pot, are_disjoint, cluster_positions }
 import ./components { is_joined_up, is_nonempty_sorted_set, keeps_joins_whole, parts_no_join }
 import ./links { Link }
-import ./resemblance { Resemblance, vessel_positions }
-import ./vessel { Vessel, are_disjoint }
+import ./resemblance { Resemblance }
 
 pub data Chain {
-  whole: Vessel,  // This is the vessel that it would be if its resemblances were joins.
-  groups: List<Vessel>,
+  whole: Cluster,  // This is the vessel that it would be if its resemblances were joins.
+  groups: List<Group>,
   resemblances: List<Link>,  // Each is between two of its groups.
 }
 
@@ -36,14 +36,14 @@ spec fn hangs_together(members: [Size], links: [Link]) -> Bool {
 }
 
 // Whether `whole` is all that's connected to one fragment, and is flagged just if it should be.
-spec fn is_taken_whole(whole: Vessel, assembly: Assembly) -> Bool {
+spec fn is_taken_whole(whole: Cluster, assembly: Assembly) -> Bool {
   is_nonempty_sorted_set(whole.members, assembly.finds.size)
     and hangs_together(whole.members, assembly.links)
     and whole.sums_up(assembly.finds)
     and whole.is_flagged() == cannot_be_one_pot(whole.members, assembly.finds, assembly.links)
-    and every vessel in assembly.vessels {
-      every member in vessel.members {
-        whole.members.has(member) == whole.members.has(vessel.members[0])
+    and every group in assembly.groups {
+      every member in group.members {
+        whole.members.has(member) == whole.members.has(group.members[0])
       }
     }
 }
@@ -51,8 +51,7 @@ spec fn is_taken_whole(whole: Vessel, assembly: Assembly) -> Bool {
 spec fn is_chain_in(chain: Chain, assembly: Assembly) -> Bool {
   is_taken_whole(chain.whole, assembly)
     and chain.groups.size >= 2
-    and chain.groups
-      == assembly.vessels.filter(vessel => chain.whole.members.has(vessel.members[0]))
+    and chain.groups == assembly.groups.filter(group => chain.whole.members.has(group.members[0]))
     and chain.resemblances == assembly.resemblances
       .map(each => each.link)
       .filter(link => chain.whole.members.has(link.left))
@@ -72,8 +71,8 @@ pub fn chains_in(assembly: Assembly) -> List<Chain> {
   claim are_chains_in(result, assembly)
 
   wholes = wholes_in(assembly)
-  whole_of = vessel_positions(wholes)
-  groups = assembly.vessels.group_by(vessel => whole_of[vessel.members[0]])
+  whole_of = cluster_positions(wholes)
+  groups = assembly.groups.group_by(group => whole_of[group.members[0]])
   links = assembly.resemblances.map(each => each.link)
   between_groups = links.group_by(link => whole_of[link.left])
 
@@ -98,11 +97,11 @@ pub fn chains_in(assembly: Assembly) -> List<Chain> {
     }
 
     prove groups[position]
-        == assembly.vessels.filter(vessel => whole.members.has(vessel.members[0])) by {
+        == assembly.groups.filter(group => whole.members.has(group.members[0])) by {
       filter_same(
-        assembly.vessels,
-        vessel => whole_of[vessel.members[0]] == position,
-        vessel => whole.members.has(vessel.members[0]),
+        assembly.groups,
+        group => whole_of[group.members[0]] == position,
+        group => whole.members.has(group.members[0]),
       )
     }
 
@@ -133,7 +132,7 @@ pub fn chains_in(assembly: Assembly) -> List<Chain> {
 }
 
 // Returns each chain taken whole, and each group that's in no chain.
-fn wholes_in(assembly: Assembly) -> List<Vessel> {
+fn wholes_in(assembly: Assembly) -> List<Cluster> {
   claim are_disjoint(result)
   claim every position in 0..assembly.finds.size {
     any whole in result { whole.members.has(position) }
@@ -142,7 +141,7 @@ fn wholes_in(assembly: Assembly) -> List<Vessel> {
   claim every whole in result { is_taken_whole(whole, assembly) }
 
   links = assembly.links.map(link => as_if_joined(link))
-  wholes = vessels_of(assembly.finds, links)
+  wholes = clusters_of(assembly.finds, links)
   prove every whole in wholes { is_taken_whole(whole, assembly) } by {
     takes_it_whole(whole, assembly, links)
   }
@@ -154,14 +153,14 @@ fn as_if_joined(link: Link) -> Link {
   if link.relation == :resembles { Link { ..link, relation: :joins } } else { link }
 }
 
-pub spec fn is_pot(pot: Vessel, vessels: [Vessel], chains: [Chain]) -> Bool {
+pub spec fn is_pot(pot: Pot, groups: [Group], chains: [Chain]) -> Bool {
   (any chain in chains { not chain.is_doubtful() and chain.whole == pot })
-    or (vessels.has(pot)
+    or (groups.has(pot)
       and every chain in chains { chain.is_doubtful() or not chain.groups.has(pot) })
 }
 
 // Returns each probable pot taken whole, and then each group that's outside them.
-pub fn pots_in(assembly: Assembly, chains: [Chain]) -> List<Vessel> {
+pub fn pots_in(assembly: Assembly, chains: [Chain]) -> List<Pot> {
   proved require are_chains_in(chains, assembly)
   claim are_disjoint(result)
   claim every position in 0..assembly.finds.size {
@@ -172,23 +171,23 @@ pub fn pots_in(assembly: Assembly, chains: [Chain]) -> List<Vessel> {
     is_nonempty_sorted_set(pot.members, assembly.finds.size) and pot.sums_up(assembly.finds)
   }
 
-  claim every pot: Vessel { result.has(pot) == is_pot(pot, assembly.vessels, chains) }
+  claim every pot: Pot { result.has(pot) == is_pot(pot, assembly.groups, chains) }
 
   probable = chains.filter(chain => not chain.is_doubtful()).map(chain => chain.whole)
-  pot_of = vessel_positions(probable)
-  others = assembly.vessels.filter(vessel => not pot_of.has(vessel.members[0]))
+  pot_of = cluster_positions(probable)
+  others = assembly.groups.filter(group => not pot_of.has(group.members[0]))
   prove every pot in probable {
     any chain in chains { not chain.is_doubtful() and chain.whole == pot }
   }
 
   prove every pot in probable { is_taken_whole(pot, assembly) }
-  prove every vessel in assembly.vessels {
-    others.has(vessel) == every pot in probable { not pot.members.has(vessel.members[0]) }
+  prove every group in assembly.groups {
+    others.has(group) == every pot in probable { not pot.members.has(group.members[0]) }
   }
 
   prove every chain in chains {
-    every vessel in assembly.vessels {
-      chain.groups.has(vessel) == chain.whole.members.has(vessel.members[0])
+    every group in assembly.groups {
+      chain.groups.has(group) == chain.whole.members.has(group.members[0])
     }
   }
 

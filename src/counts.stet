@@ -1,9 +1,8 @@
-// Counts fragments, rim and pots by layer and clay. Here a pot is all its fragments, as one Vessel.
+// Counts fragments, rim and pots by layer and clay.
 part proofs/counts
 
+import ./cluster { Pot, are_disjoint, cluster_positions, layer_order }
 import ./find { Find, Percent }
-import ./resemblance { vessel_positions }
-import ./vessel { Vessel, are_disjoint, layer_order }
 
 // It's a variant so that no name in the finds list can pass for `mixed` or `unknown`.
 pub type Clay = known(Text) | mixed | unknown
@@ -23,7 +22,7 @@ spec fn add_up_to(tallies: [Tally], total: Tally) -> Bool {
 }
 
 // Whether the total is that of all the finds and pots, and both counts add up to it.
-pub spec fn Counts.add_up(self, pots: [Vessel], finds: [Find]) -> Bool {
+pub spec fn Counts.add_up(self, pots: [Pot], finds: [Find]) -> Bool {
   @total.fragments == finds.size
     and @total.rim.units == finds.sum(find => find.rim.units)
     and @total.pots == pots.size
@@ -31,7 +30,7 @@ pub spec fn Counts.add_up(self, pots: [Vessel], finds: [Find]) -> Bool {
     and add_up_to(@by_clay.map(row => row.tally), @total)
 }
 
-spec fn goes_under(pot: Vessel, clay: Clay) -> Bool {
+spec fn goes_under(pot: Pot, clay: Clay) -> Bool {
   match clay {
     :known(name) => pot.clays.size == 1 and pot.clays[0] == name
     :mixed => pot.clays.size > 1
@@ -39,12 +38,12 @@ spec fn goes_under(pot: Vessel, clay: Clay) -> Bool {
   }
 }
 
-spec fn fragments_in(layer: Text, pot: Vessel, finds: [Find]) -> Int {
+spec fn fragments_in(layer: Text, pot: Pot, finds: [Find]) -> Int {
   pot.members.count(member => finds.get(member)?.layer == layer)
 }
 
 // Whether no layer of the pot has more of its fragments, and none that's listed earlier as many.
-spec fn counts_in(pot: Vessel, layer: Text?, finds: [Find]) -> Bool {
+spec fn counts_in(pot: Pot, layer: Text?, finds: [Find]) -> Bool {
   opaque
   name = layer else return pot.layers.size == 0
   any at, own in pot.layers {
@@ -58,20 +57,20 @@ spec fn counts_in(pot: Vessel, layer: Text?, finds: [Find]) -> Bool {
   }
 }
 
-spec fn takes_clay(position: Int, clay: Clay, pots: [Vessel]) -> Bool {
+spec fn takes_clay(position: Int, clay: Clay, pots: [Pot]) -> Bool {
   opaque
   any pot in pots {
     pot.members.any(member => member == position) and goes_under(pot, clay)
   }
 }
 
-spec fn lies_under(position: Int, heading: Heading, pots: [Vessel], finds: [Find]) -> Bool {
+spec fn lies_under(position: Int, heading: Heading, pots: [Pot], finds: [Find]) -> Bool {
   finds.get(position)?.layer == heading.layer and takes_clay(position, heading.clay, pots)
 }
 
 spec fn rim_at(position: Int, finds: [Find]) -> Int { finds.get(position)?.rim.units else 0 }
 
-spec fn is_layer_row(row: Row<Heading>, pots: [Vessel], finds: [Find]) -> Bool {
+spec fn is_layer_row(row: Row<Heading>, pots: [Pot], finds: [Find]) -> Bool {
   positions = range_list(0, finds.size).filter(at => lies_under(at, row.heading, pots, finds))
   row.tally.fragments == positions.size
     and row.tally.rim.units == positions.sum(at => rim_at(at, finds))
@@ -80,7 +79,7 @@ spec fn is_layer_row(row: Row<Heading>, pots: [Vessel], finds: [Find]) -> Bool {
     )
 }
 
-spec fn is_clay_row(row: Row<Clay>, pots: [Vessel], finds: [Find]) -> Bool {
+spec fn is_clay_row(row: Row<Clay>, pots: [Pot], finds: [Find]) -> Bool {
   positions = range_list(0, finds.size).filter(at => takes_clay(at, row.heading, pots))
   row.tally.fragments == positions.size
     and row.tally.rim.units == positions.sum(at => rim_at(at, finds))
@@ -88,14 +87,14 @@ spec fn is_clay_row(row: Row<Clay>, pots: [Vessel], finds: [Find]) -> Bool {
 }
 
 // Whether each row has just the fragments and pots that belong there, and no row is there twice.
-pub spec fn Counts.are_right(self, pots: [Vessel], finds: [Find]) -> Bool {
+pub spec fn Counts.are_right(self, pots: [Pot], finds: [Find]) -> Bool {
   (every row in @by_layer { is_layer_row(row, pots, finds) })
     and (every row in @by_clay { is_clay_row(row, pots, finds) })
     and @by_layer.all_distinct(row => row.heading)
     and @by_clay.all_distinct(row => row.heading)
 }
 
-pub fn Counts.of(pots: [Vessel], finds: [Find]) -> Counts {
+pub fn Counts.of(pots: [Pot], finds: [Find]) -> Counts {
   proved require are_disjoint(pots)
   claim result.add_up(pots, finds)
   claim result.are_right(pots, finds)
@@ -120,7 +119,7 @@ pub fn Counts.of(pots: [Vessel], finds: [Find]) -> Counts {
   counts
 }
 
-spec fn is_for_fragment(item: Item, position: Int, pots: [Vessel], finds: [Find]) -> Bool {
+spec fn is_for_fragment(item: Item, position: Int, pots: [Pot], finds: [Find]) -> Bool {
   item.tally.fragments == 1
     and item.tally.rim.units == rim_at(position, finds)
     and item.tally.pots == 0
@@ -130,19 +129,19 @@ spec fn is_for_fragment(item: Item, position: Int, pots: [Vessel], finds: [Find]
     }
 }
 
-fn fragment_items(pots: [Vessel], finds: [Find]) -> List<Item> {
+fn fragment_items(pots: [Pot], finds: [Find]) -> List<Item> {
   proved require are_disjoint(pots)
   claim result.size == finds.size
   claim every at, item in result { is_for_fragment(item, at, pots, finds) }
 
-  pot_of = vessel_positions(pots)
+  pot_of = cluster_positions(pots)
   List.filled_by(finds.size, at => Item {
     heading: Heading { layer: finds[at].layer, clay: clay_of(pots[pot_of[at]]) },
     tally: Tally { fragments: 1, rim: finds[at].rim, pots: 0 },
   })
 }
 
-spec fn is_for_pot(item: Item, pot: Vessel, finds: [Find]) -> Bool {
+spec fn is_for_pot(item: Item, pot: Pot, finds: [Find]) -> Bool {
   item.tally.fragments == 0
     and item.tally.rim.units == 0
     and item.tally.pots == 1
@@ -152,7 +151,7 @@ spec fn is_for_pot(item: Item, pot: Vessel, finds: [Find]) -> Bool {
     and every clay: Clay { goes_under(pot, clay) == (clay == item.heading.clay) }
 }
 
-fn pot_items(pots: [Vessel], finds: [Find]) -> List<Item> {
+fn pot_items(pots: [Pot], finds: [Find]) -> List<Item> {
   claim result.size == pots.size
   claim every at, item in result { is_for_pot(item, pots[at], finds) }
 
@@ -162,7 +161,7 @@ fn pot_items(pots: [Vessel], finds: [Find]) -> List<Item> {
   })
 }
 
-fn clay_of(pot: Vessel) -> Clay {
+fn clay_of(pot: Pot) -> Clay {
   claim every clay: Clay { goes_under(pot, clay) == (clay == result) }
 
   match pot.clays {
@@ -173,7 +172,7 @@ fn clay_of(pot: Vessel) -> Clay {
 }
 
 // Returns the known layer that has most of the pot's fragments, and the first such if they tie.
-fn main_layer(pot: Vessel, finds: [Find]) -> Text? {
+fn main_layer(pot: Pot, finds: [Find]) -> Text? {
   claim every layer: Text? { counts_in(pot, layer, finds) == (layer == result) }
 
   members_in = pot.members.group_by(member => finds[member].layer)

@@ -1,24 +1,24 @@
 // Words what's wrong with a dig: the Contradictions of both reports, and the doubts about a chain.
 import ./assembly { Assembly }
 import ./chains { Chain }
+import ./cluster { Cluster, Group }
 import ./links { Link }
 import ./resemblance { Objection }
 import ./selection { Minimum, shown_resemblances, shows_contradiction }
-import ./vessel { Vessel }
 import ./wording { citation, cited, described, group_name, percent, quoted_if_needed }
 
 pub fn contradiction_lines(assembly: Assembly, minimum: Minimum?) -> List<Text> {
-  // **Every flag is explained,** however small its vessel is, and the section is empty only if
+  // **Every flag is explained,** however small its group is, and the section is empty only if
   // there's no contradiction to show.
-  spec explained = assembly.vessels
-    .filter(vessel => vessel.is_flagged())
-    .flat_map(vessel => flag_lines(assembly, vessel))
+  spec explained = assembly.groups
+    .filter(group => group.is_flagged())
+    .flat_map(group => flag_lines(assembly, group))
   claim explained.is_prefix_of(result)
   claim result.is_empty() != shows_contradiction(assembly, minimum)
 
-  var lines = assembly.vessels
-    .filter(vessel => vessel.is_flagged())
-    .flat_map(vessel => flag_lines(assembly, vessel))
+  var lines = assembly.groups
+    .filter(group => group.is_flagged())
+    .flat_map(group => flag_lines(assembly, group))
   resemblances = shown_resemblances(assembly, minimum)
   for at, resemblance in resemblances {
     invariant explained.is_prefix_of(lines)
@@ -44,17 +44,17 @@ fn reason(assembly: Assembly, objection: Objection) -> Text {
   }
 }
 
-fn flag_lines(assembly: Assembly, vessel: Vessel) -> List<Text> {
-  // **With its notes.** It names the vessel, and ends by citing each of its joins.
-  claim result.size >= vessel.joins.size + 2 and result[0] == group_name(assembly, vessel)
-  claim every at, link in vessel.joins {
-    result[result.size - vessel.joins.size + at].bytes
+fn flag_lines(assembly: Assembly, group: Group) -> List<Text> {
+  // **With its notes.** It names the group, and ends by citing each of its joins.
+  claim result.size >= group.joins.size + 2 and result[0] == group_name(assembly, group)
+  claim every at, link in group.joins {
+    result[result.size - group.joins.size + at].bytes
       == "    ".bytes + citation(link, assembly.finds)
   }
 
-  claim if vessel.rim.units > 100_00 { result[1].bytes.starts_with("  has more than one full rim") }
+  claim if group.rim.units > 100_00 { result[1].bytes.starts_with("  has more than one full rim") }
 
-  [group_name(assembly, vessel)] + fault_lines(assembly, vessel, vessel.joins, :by_fragment)
+  [group_name(assembly, group)] + fault_lines(assembly, group, group.joins, :by_fragment)
 }
 
 pub fn doubt_lines(assembly: Assembly, chain: Chain) -> List<Text> {
@@ -65,7 +65,12 @@ pub fn doubt_lines(assembly: Assembly, chain: Chain) -> List<Text> {
 type Detail = brief | by_fragment
 
 // Says why these fragments can't be one pot, and cites the statements that put them together.
-fn fault_lines(assembly: Assembly, whole: Vessel, formed_by: [Link], detail: Detail) -> List<Text> {
+fn fault_lines(
+  assembly: Assembly,
+  whole: Cluster,
+  formed_by: [Link],
+  detail: Detail,
+) -> List<Text> {
   var lines = List<Text>()
   if whole.has_excess_rim() {
     shares = if detail is :brief {
@@ -90,7 +95,7 @@ fn fault_lines(assembly: Assembly, whole: Vessel, formed_by: [Link], detail: Det
   lines + formed_by.map(link => "    {cited(assembly, link)}")
 }
 
-fn each_rim(assembly: Assembly, whole: Vessel) -> Text {
+fn each_rim(assembly: Assembly, whole: Cluster) -> Text {
   shares = whole.members.filter_map(member => {
     find = assembly.finds[member]
     if find.rim > 0 { some("{find.fragment} has {percent(find.rim)}") } else { none }
@@ -99,7 +104,7 @@ fn each_rim(assembly: Assembly, whole: Vessel) -> Text {
   shares.join(", ")
 }
 
-fn each_clay(assembly: Assembly, whole: Vessel) -> Text {
+fn each_clay(assembly: Assembly, whole: Cluster) -> Text {
   clays = whole.members.filter_map(member => {
     find = assembly.finds[member]
     find.clay.map(clay => "{find.fragment} is {quoted_if_needed(clay)}")

@@ -1,10 +1,10 @@
 // The report that `vessels` prints.
 import ./assembly { Assembly }
+import ./cluster { Group }
 import ./faults { contradiction_lines }
 import ./find { Find }
 import ./layers { linked_layers }
 import ./selection { Minimum, is_large, left_out, remains, shown_resemblances, shows_contradiction }
-import ./vessel { Vessel }
 import ./wording {
   Report, described, details, group_name, labeled, mark, marked_name, percent, printed, section,
   written,
@@ -50,73 +50,72 @@ fn vessel_lines(assembly: Assembly, minimum: Minimum?) -> List<Text> {
   // **Every joined fragment that remains is printed once.** A vessel has a heading, and a line of
   // its members.
   spec joined =
-    assembly.vessels.filter(vessel => vessel.members.size >= 2 and is_large(vessel, minimum))
+    assembly.groups.filter(group => group.members.size >= 2 and is_large(group, minimum))
   claim result.size == 2 * joined.size
-  claim every at, vessel in joined {
-    heads(result[2 * at], vessel, assembly.finds)
-      and lists(result[2 * at + 1], vessel, assembly.finds)
+  claim every at, group in joined {
+    heads(result[2 * at], group, assembly.finds)
+      and lists(result[2 * at + 1], group, assembly.finds)
   }
 
   // **It reads as in the full report,** since the minimum has no part in its heading.
-  claim every at, vessel in joined { result[2 * at] == heading(assembly, vessel) }
+  claim every at, group in joined { result[2 * at] == heading(assembly, group) }
 
   var lines = List<Text>()
-  for at, vessel in assembly.vessels {
+  for at, group in assembly.groups {
     spec done =
-      assembly.vessels[..at].filter(each => each.members.size >= 2 and is_large(each, minimum))
+      assembly.groups[..at].filter(each => each.members.size >= 2 and is_large(each, minimum))
 
     invariant lines.size == 2 * done.size
 
-    if vessel.is_unjoined() or not remains(vessel, minimum) { continue }
-    lines.push(heading(assembly, vessel))
-    lines.push(member_line(assembly, vessel))
+    if group.is_unjoined() or not remains(group, minimum) { continue }
+    lines.push(heading(assembly, group))
+    lines.push(member_line(assembly, group))
   }
 
   lines
 }
 
-spec fn heads(line: [u8], vessel: Vessel, finds: [Find]) -> Bool {
+spec fn heads(line: [u8], group: Group, finds: [Find]) -> Bool {
   opaque
-  first = vessel.members.first() else return false
+  first = group.members.first() else return false
   line.starts_with(
     "vessel ".bytes
       + written(first, finds)
-      + if vessel.is_flagged() { " (flagged): ".bytes } else { ": ".bytes }
+      + if group.is_flagged() { " (flagged): ".bytes } else { ": ".bytes }
   )
 }
 
-spec fn lists(line: [u8], vessel: Vessel, finds: [Find]) -> Bool {
+spec fn lists(line: [u8], group: Group, finds: [Find]) -> Bool {
   opaque
-  line == "  ".bytes + vessel.members.map(member => written(member, finds)).join(", ")
+  line == "  ".bytes + group.members.map(member => written(member, finds)).join(", ")
 }
 
-fn heading(assembly: Assembly, vessel: Vessel) -> Text {
-  claim vessel.members.size == 1 or heads(result, vessel, assembly.finds)
+fn heading(assembly: Assembly, group: Group) -> Text {
+  claim group.members.size == 1 or heads(result, group, assembly.finds)
 
-  "{marked_name(assembly, vessel)}: {details(vessel)}"
+  "{marked_name(assembly, group)}: {details(group)}"
 }
 
-fn member_line(assembly: Assembly, vessel: Vessel) -> Text {
-  claim lists(result, vessel, assembly.finds)
+fn member_line(assembly: Assembly, group: Group) -> Text {
+  claim lists(result, group, assembly.finds)
 
-  fragments = vessel.members.map(member => "{assembly.finds[member].fragment}")
+  fragments = group.members.map(member => "{assembly.finds[member].fragment}")
   "  {fragments.join(", ")}"
 }
 
 fn unjoined_lines(assembly: Assembly, minimum: Minimum?) -> List<Text> {
   // **Every other fragment that remains is printed once,** on a line of its own.
-  spec alone =
-    assembly.vessels.filter(vessel => vessel.members.size == 1 and is_large(vessel, minimum))
+  spec alone = assembly.groups.filter(group => group.members.size == 1 and is_large(group, minimum))
   claim result.size == alone.size
-  claim every at, vessel in alone {
+  claim every at, group in alone {
     result[at].bytes.starts_with(
-      "fragment ".bytes + written(vessel.members[0], assembly.finds) + ": ".bytes
+      "fragment ".bytes + written(group.members[0], assembly.finds) + ": ".bytes
     )
   }
 
-  assembly.vessels
-    .filter(vessel => vessel.is_unjoined() and remains(vessel, minimum))
-    .map(vessel => "{group_name(assembly, vessel)}: {details(vessel)}")
+  assembly.groups
+    .filter(group => group.is_unjoined() and remains(group, minimum))
+    .map(group => "{group_name(assembly, group)}: {details(group)}")
 }
 
 fn resemblance_lines(assembly: Assembly, minimum: Minimum?) -> List<Text> {
@@ -125,14 +124,14 @@ fn resemblance_lines(assembly: Assembly, minimum: Minimum?) -> List<Text> {
 }
 
 fn layer_lines(assembly: Assembly, minimum: Minimum?) -> List<Text> {
-  linked_layers(assembly.vessels, minimum).map(linked => {
-    names = linked.vessels.map(position => marked_name(assembly, assembly.vessels[position]))
+  linked_layers(assembly.groups, minimum).map(linked => {
+    names = linked.vessels.map(position => marked_name(assembly, assembly.groups[position]))
     "{labeled("layer", linked.layers)}: {names.join(", ")}"
   })
 }
 
 fn left_out_lines(assembly: Assembly, minimum: Minimum?) -> List<Text> {
-  claim result.is_empty() == every vessel in assembly.vessels { is_large(vessel, minimum) }
+  claim result.is_empty() == every group in assembly.groups { is_large(group, minimum) }
 
   small = left_out(assembly, minimum)
   if small.groups == 0 { return [] }

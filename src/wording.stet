@@ -1,10 +1,10 @@
 // The layout and the phrases that both reports share.
 import printf
 import ./assembly { Assembly }
+import ./cluster { Group }
 import ./find { Find, Percent }
 import ./links { Link }
 import ./resemblance { Resemblance }
-import ./vessel { Vessel }
 
 // `has_faults` says whether the text lists a contradiction or a doubtful chain.
 pub data Report { text: Text, has_faults: Bool }
@@ -29,22 +29,22 @@ pub spec fn written(member: Size, finds: [Find]) -> [u8] {
   signed_decimal(find.fragment.bag) + ['.'] + signed_decimal(find.fragment.piece)
 }
 
-// A vessel is named after its first fragment, so that other vessels' notes never rename it.
-pub fn group_name(assembly: Assembly, vessel: Vessel) -> Text {
-  first = assembly.finds[vessel.members[0]].fragment
-  if vessel.is_unjoined() { "fragment {first}" } else { "vessel {first}" }
+// A group is named after its first fragment, so that other groups' notes never rename it.
+pub fn group_name(assembly: Assembly, group: Group) -> Text {
+  first = assembly.finds[group.members[0]].fragment
+  if group.is_unjoined() { "fragment {first}" } else { "vessel {first}" }
 }
 
-pub fn marked_name(assembly: Assembly, vessel: Vessel) -> Text {
-  "{group_name(assembly, vessel)}{mark(vessel.is_flagged())}"
+pub fn marked_name(assembly: Assembly, group: Group) -> Text {
+  "{group_name(assembly, group)}{mark(group.is_flagged())}"
 }
 
 pub fn mark(is_flagged: Bool) -> Str {
   if is_flagged { " (flagged)" } else { "" }
 }
 
-pub fn details(vessel: Vessel) -> Text {
-  "rim {percent(vessel.rim)}; {labeled("clay", vessel.clays)}; {labeled("layer", vessel.layers)}"
+pub fn details(group: Group) -> Text {
+  "rim {percent(group.rim)}; {labeled("clay", group.clays)}; {labeled("layer", group.layers)}"
 }
 
 pub fn labeled(label: Str, names: [Text]) -> Text {
@@ -88,7 +88,7 @@ pub fn cited(assembly: Assembly, link: Link) -> Text {
 }
 
 pub fn described(assembly: Assembly, resemblance: Resemblance) -> Text {
-  left = group_name(assembly, assembly.vessels[resemblance.left])
-  right = group_name(assembly, assembly.vessels[resemblance.right])
+  left = group_name(assembly, assembly.groups[resemblance.left])
+  right = group_name(assembly, assembly.groups[resemblance.right])
   "{left} may belong with {right}, by {cited(assembly, resemblance.link)}"
 }

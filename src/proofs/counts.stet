@@ -1,13 +1,13 @@
 // Why adding up the items gives the right counts.
 part of counts
 
-spec fn are_items_for(items: [Item], pots: [Vessel], finds: [Find]) -> Bool {
+spec fn are_items_for(items: [Item], pots: [Pot], finds: [Find]) -> Bool {
   items.size == finds.size + pots.size
     and (every at in 0..finds.size { is_for_fragment(items[at], at, pots, finds) })
     and every at in 0..pots.size { is_for_pot(items[finds.size + at], pots[at], finds) }
 }
 
-proof fn total_is_right(total: Tally, items: [Item], pots: [Vessel], finds: [Find]) {
+proof fn total_is_right(total: Tally, items: [Item], pots: [Pot], finds: [Find]) {
   require are_items_for(items, pots, finds), is_sum_of(total, items)
   claim total.fragments == finds.size
   claim total.rim.units == finds.sum(find => find.rim.units)
@@ -55,10 +55,10 @@ proof fn counts_by_sum<T: Exact>(all: [T], passes: fn(T) -> Bool) {
 proof fn splits(
   items: [Item],
   finds: [Find],
-  pots: [Vessel],
+  pots: [Pot],
   of_item: fn(Item) -> Int,
   of_position: fn(Int) -> Int,
-  of_pot: fn(Vessel) -> Int,
+  of_pot: fn(Pot) -> Int,
 ) {
   require items.size == finds.size + pots.size
   require every at in 0..finds.size { of_item(items[at]) == of_position(at) }
@@ -70,11 +70,11 @@ proof fn splits(
 proof fn part_is_right(
   tally: Tally,
   items: [Item],
-  pots: [Vessel],
+  pots: [Pot],
   finds: [Find],
   has_item: fn(Item) -> Bool,
   has_position: fn(Int) -> Bool,
-  has_pot: fn(Vessel) -> Bool,
+  has_pot: fn(Pot) -> Bool,
 ) {
   require are_items_for(items, pots, finds), is_sum_of(tally, items.filter(has_item))
   require every at in 0..finds.size { has_item(items[at]) == has_position(at) }
@@ -114,7 +114,7 @@ proof fn part_is_right(
   )
 }
 
-proof fn layer_row_is_right(row: Row<Heading>, items: [Item], pots: [Vessel], finds: [Find]) {
+proof fn layer_row_is_right(row: Row<Heading>, items: [Item], pots: [Pot], finds: [Find]) {
   require are_items_for(items, pots, finds)
   require is_sum_of(row.tally, items.filter(item => item.heading == row.heading))
   claim is_layer_row(row, pots, finds)
@@ -130,7 +130,7 @@ proof fn layer_row_is_right(row: Row<Heading>, items: [Item], pots: [Vessel], fi
   )
 }
 
-proof fn clay_row_is_right(row: Row<Clay>, items: [Item], pots: [Vessel], finds: [Find]) {
+proof fn clay_row_is_right(row: Row<Clay>, items: [Item], pots: [Pot], finds: [Find]) {
   require are_items_for(items, pots, finds)
   require is_sum_of(row.tally, items.filter(item => item.heading.clay == row.heading))
   claim is_clay_row(row, pots, finds)

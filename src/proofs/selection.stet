@@ -2,40 +2,40 @@
 part of selection
 
 proof fn groups_add_up(assembly: Assembly) {
-  spec vessels = assembly.vessels
+  spec groups = assembly.groups
   spec finds = assembly.finds
-  claim vessels.sum(vessel => vessel.members.size) == finds.size
-  claim vessels.sum(vessel => vessel.rim.units) == finds.sum(find => find.rim.units)
+  claim groups.sum(group => group.members.size) == finds.size
+  claim groups.sum(group => group.rim.units) == finds.sum(find => find.rim.units)
 
-  sum_by_vessels(assembly, _ => 1, vessel => vessel.members.size)
-  sum_by_vessels(assembly, at => finds.get(at)?.rim.units else 0, vessel => vessel.rim.units)
+  sum_over_groups(assembly, _ => 1, group => group.members.size)
+  sum_over_groups(assembly, at => finds.get(at)?.rim.units else 0, group => group.rim.units)
 }
 
-// Each fragment is in just one vessel, and is there once.
-proof fn sum_by_vessels(
+// Each fragment is in just one group, and is there once.
+proof fn sum_over_groups(
   assembly: Assembly,
   of_fragment: fn(Int) -> Int,
-  of_vessel: fn(Vessel) -> Int,
+  of_group: fn(Group) -> Int,
 ) {
   spec positions = range_list(0, assembly.finds.size)
 
-  require every vessel in assembly.vessels {
-    of_vessel(vessel) == vessel.members.sum(member => of_fragment(member))
+  require every group in assembly.groups {
+    of_group(group) == group.members.sum(member => of_fragment(member))
   }
 
-  claim assembly.vessels.sum(of_vessel) == positions.sum(of_fragment)
+  claim assembly.groups.sum(of_group) == positions.sum(of_fragment)
 
-  prove every vessel in assembly.vessels {
-    of_vessel(vessel) == positions.sum(at => share(vessel.members, at, of_fragment(at)))
+  prove every group in assembly.groups {
+    of_group(group) == positions.sum(at => share(group.members, at, of_fragment(at)))
   } by {
-    sum_by_positions(vessel.members, assembly.finds.size, of_fragment)
+    sum_by_positions(group.members, assembly.finds.size, of_fragment)
   }
 
   sum_by_rows_or_columns(
-    assembly.vessels,
+    assembly.groups,
     positions,
-    (vessel, at) => share(vessel.members, at, of_fragment(at)),
-    of_vessel,
+    (group, at) => share(group.members, at, of_fragment(at)),
+    of_group,
     of_fragment,
   )
 }

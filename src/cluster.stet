@@ -1,9 +1,9 @@
-// What the finds list says of one group. Here a fragment that nothing joins is a vessel too.
+// Some fragments taken together, with what the finds list and the notes say of them.
 import ./components { Component }
 import ./find { Find, Percent, full_rim }
 import ./links { Link }
 
-pub type Vessel {
+pub type Cluster {
   pub readonly members: List<Size>,
   pub readonly joins: List<Link>,
   pub readonly exclusions: List<Link>,  // Each says that two members can't share a pot.
@@ -11,6 +11,12 @@ pub type Vessel {
   pub readonly clays: List<Text>,
   pub readonly layers: List<Text>,
 }
+
+// A vessel, which is two or more fragments that joins connect, or a fragment that nothing joins.
+pub type Group = Cluster
+
+// What counts as one pot: a chain that isn't doubtful, taken whole, or any other group.
+pub type Pot = Cluster
 
 pub spec fn is_over_one_rim(members: [Size], finds: [Find]) -> Bool {
   members.sum(member => finds.get(member)?.rim.units else 0) > 100_00
@@ -24,10 +30,10 @@ pub spec fn has_two_clays(members: [Size], finds: [Find]) -> Bool {
   }
 }
 
-pub spec fn are_disjoint(vessels: [Vessel]) -> Bool {
-  every a in 0..vessels.size {
-    every b in 0..vessels.size {
-      a == b or every member in vessels[a].members { not vessels[b].members.has(member) }
+pub spec fn are_disjoint(clusters: [Cluster]) -> Bool {
+  every a in 0..clusters.size {
+    every b in 0..clusters.size {
+      a == b or every member in clusters[a].members { not clusters[b].members.has(member) }
     }
   }
 }
@@ -35,7 +41,7 @@ pub spec fn are_disjoint(vessels: [Vessel]) -> Bool {
 // Whether its rim, clays and layers are those that the finds list gives its fragments.
 // No layer is there twice, or it would seem to be linked to itself, and no clay, or it would seem
 // mixed.
-pub spec fn Vessel.sums_up(self, finds: [Find]) -> Bool {
+pub spec fn Cluster.sums_up(self, finds: [Find]) -> Bool {
   @rim.units == @members.sum(member => finds.get(member)?.rim.units else 0)
     and (every name: Text { @clays.has(name) == has_clay(@members, finds, name) })
     and (every name: Text { @layers.has(name) == has_layer(@members, finds, name) })
@@ -51,7 +57,7 @@ spec fn has_layer(members: [Size], finds: [Find], name: Text) -> Bool {
   any member in members { finds.get(member)?.layer == name }
 }
 
-pub fn Vessel.of(component: Component, finds: [Find]) -> Vessel {
+pub fn Cluster.of(component: Component, finds: [Find]) -> Cluster {
   proved require every member in component.members { member < finds.size }
 
   claim result.members == component.members
@@ -61,7 +67,7 @@ pub fn Vessel.of(component: Component, finds: [Find]) -> Vessel {
   claim result.has_excess_rim() == is_over_one_rim(component.members, finds)
   claim result.mixes_clays() == has_two_clays(component.members, finds)
 
-  Vessel {
+  Cluster {
     members: component.members,
     joins: component.links.filter(link => link.relation == :joins),
     exclusions: component.links.filter(link => link.relation == :excludes),
@@ -110,12 +116,43 @@ pub fn layer_order(layer: Str) -> (Bool, Int, Text) {
   if layer.parse_digits(10) is some(number) { (false, number, layer) } else { (true, 0, layer) }
 }
 
-pub fn Vessel.is_unjoined(self) -> Bool { @members.size == 1 }
+pub fn Cluster.is_unjoined(self) -> Bool { @members.size == 1 }
 
-pub fn Vessel.has_excess_rim(self) -> Bool { @rim > full_rim }
+pub fn Cluster.has_excess_rim(self) -> Bool { @rim > full_rim }
 
-pub fn Vessel.mixes_clays(self) -> Bool { @clays.size > 1 }
+pub fn Cluster.mixes_clays(self) -> Bool { @clays.size > 1 }
 
-pub fn Vessel.is_flagged(self) -> Bool {
+pub fn Cluster.is_flagged(self) -> Bool {
   @has_excess_rim() or @mixes_clays() or not @exclusions.is_empty()
+}
+
+// Returns the position of each fragment's cluster.
+pub fn cluster_positions(clusters: [Cluster]) -> Map<Size, Size> {
+  proved require are_disjoint(clusters)
+  claim every member, position in result {
+    position < clusters.size and clusters[position].members.has(member)
+  }
+
+  claim every position, cluster in clusters {
+    every member in cluster.members { result.get(member) == position }
+  }
+
+  var cluster_of = Map<Size, Size>()
+  for position, cluster in clusters {
+    invariant every done in clusters[..position] {
+      every member in done.members { cluster_of.has(member) }
+    }
+
+    for count, member in cluster.members {
+      invariant every each, at in cluster_of {
+        at < clusters.size and clusters[at].members.has(each)
+      }
+
+      invariant every each in cluster.members[..count] { cluster_of.has(each) }
+
+      cluster_of[member] = position
+    }
+  }
+
+  cluster_of
 }
