@@ -1,6 +1,6 @@
 // These tests call the real Python.
 import ./note { Fragment, Statement }
-import ./samples { Chain }
+import ./samples { SampleNote }
 
 fn read_one(line: Str) -> Note? {
   :ok(notes) = OldNotes.read([line]) else panic("Python didn't answer")
@@ -40,6 +40,6 @@ test "the writer refuses a note that has no shorthand" {
   expect OldNotes.write(Note { is_retraction: true, statements: [] }) fails glue.LibraryError { .. }
 }
 
-test "what the writer writes, the reader reads back" (chain: Chain) {
-  expect read_one(OldNotes.write(chain.note())) == chain.note()
+test "what the writer writes, the reader reads back" (sample: SampleNote) {
+  expect read_one(OldNotes.write(sample.note())) == sample.note()
 }

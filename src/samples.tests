@@ -5,7 +5,7 @@ import ./note { Fragment, Note, Number, Relation, Statement }
 pub type Bag = nearby(u8) | anywhere(Number)
 pub data Piece { bag: Bag, number: Number }
 
-pub data Chain { is_retraction: Bool, first: Piece, rest: List<(Relation, Piece)> }
+pub data SampleNote { is_retraction: Bool, first: Piece, rest: List<(Relation, Piece)> }
   where rest.size > 0
 
 fn Piece.fragment(self) -> Fragment {
@@ -17,7 +17,7 @@ fn Piece.fragment(self) -> Fragment {
   Fragment { bag, piece: @number }
 }
 
-pub fn Chain.note(self) -> Note {
+pub fn SampleNote.note(self) -> Note {
   var statements = List<Statement>(), left = @first.fragment()
   for (relation, piece) in @rest {
     right = piece.fragment()

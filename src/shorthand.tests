@@ -1,5 +1,5 @@
 import ./old_notes { OldNotes }
-import ./samples { Chain }
+import ./samples { SampleNote }
 
 fn expanded(line: Str) -> Text { "{read_note(line)}" }
 
@@ -34,8 +34,8 @@ test "a mistake is reported with its column" {
   expect read_note("99.1 + '57.1") fails Unreadable { column: 8, mistake: :long_ending }
 }
 
-test "it reads what the Python writes" (chain: Chain) {
-  expect read_note(OldNotes.write(chain.note())) == chain.note()
+test "it reads what the Python writes" (sample: SampleNote) {
+  expect read_note(OldNotes.write(sample.note())) == sample.note()
 }
 
 fn expect_readers_agree(lines: [Text]) {
@@ -80,8 +80,13 @@ test "the readers agree on every short run of tokens, wherever it stands in a no
   expect_readers_agree(lines)
 }
 
-test "the readers agree on a damaged note" (chain: Chain, position: u16, removed: Bool, token: u8) {
-  line = OldNotes.write(chain.note())
+test "the readers agree on a damaged note" (
+  sample: SampleNote,
+  position: u16,
+  removed: Bool,
+  token: u8,
+) {
+  line = OldNotes.write(sample.note())
   at = Int(position) % line.size
   rest = line[if removed { at + 1 } else { at }..]
   expect_readers_agree(["{line[..at]}{tokens[Int(token) % tokens.size]}{rest}", line[..at]])

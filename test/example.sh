@@ -3,20 +3,19 @@
 set -eu
 example=$(dirname "$0")/../example
 
-code=0
-"$PROGRAM" vessels "$example/finds.csv" "$example/notes.txt" > report || code=$?
-test "$code" = 1
-diff "$example/report.txt" report
+# Takes the file that has the right report, and then the command. The example has a contradiction.
+expect_report() {
+    report=$1
+    shift
+    code=0
+    "$PROGRAM" "$@" "$example/finds.csv" "$example/notes.txt" > printed || code=$?
+    test "$code" = 1
+    diff "$example/$report" printed
+}
 
-code=0
-"$PROGRAM" vessels --min-fragments 3 "$example/finds.csv" "$example/notes.txt" > larger || code=$?
-test "$code" = 1
-diff "$example/larger.txt" larger
-
-code=0
-"$PROGRAM" pots "$example/finds.csv" "$example/notes.txt" > pots || code=$?
-test "$code" = 1
-diff "$example/pots.txt" pots
+expect_report vessels.txt vessels
+expect_report vessels-min-fragments-3.txt vessels --min-fragments 3
+expect_report pots.txt pots
 
 # Python's examples in the module's own documentation have to stay true too.
 python3 -B -m doctest "$example/../python/join_notes.py"
