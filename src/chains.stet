@@ -72,63 +72,29 @@ pub fn chains_in(assembly: Assembly) -> List<Chain> {
 
   wholes = wholes_in(assembly)
   whole_of = cluster_positions(wholes)
-  groups = assembly.groups.group_by(group => whole_of[group.members[0]])
-  links = assembly.resemblances.map(each => each.link)
-  between_groups = links.group_by(link => whole_of[link.left])
+  groups = by_whole(assembly.groups, group => group.members[0], whole_of)
+  links = by_whole(assembly.resemblances.map(each => each.link), link => link.left, whole_of)
 
-  var chains = List<Chain>()
-  for position, whole in wholes {
-    invariant every chain in chains { is_chain_in(chain, assembly) }
-    invariant every chain in chains { wholes[..position].has(chain.whole) }
-    invariant are_disjoint(chains.map(chain => chain.whole))
-    invariant every done in 0..position {
-      if between_groups.has(done) {
-        any chain in chains { chain.whole == wholes[done] }
-      }
-    }
-
-    resemblances = between_groups.get(position) else continue
-    prove resemblances == links.filter(link => whole.members.has(link.left)) by {
-      filter_same(
-        links,
-        link => whole_of[link.left] == position,
-        link => whole.members.has(link.left),
-      )
-    }
-
-    prove groups[position]
-        == assembly.groups.filter(group => whole.members.has(group.members[0])) by {
-      filter_same(
-        assembly.groups,
-        group => whole_of[group.members[0]] == position,
-        group => whole.members.has(group.members[0]),
-      )
-    }
-
-    prove any each in assembly.resemblances { whole.members.has(each.link.left) }
-    prove groups[position].size >= 2 by {
-      if assembly.resemblances.first_where(each => whole.members.has(each.link.left))
-          is some(each) {
-        has_two_groups(whole, each, assembly)
-      }
-    }
-
-    prove every chain in chains {
-      every member in chain.whole.members { not whole.members.has(member) }
-    }
-
-    chains.push(Chain { whole, groups: groups[position], resemblances })
-  }
-
-  prove every resemblance in assembly.resemblances {
-    any chain in chains { chain.whole.members.has(resemblance.link.left) }
-  } by {
-    prove links.has(resemblance.link)
-    prove between_groups.has(whole_of[resemblance.link.left])
-    prove wholes[whole_of[resemblance.link.left]].members.has(resemblance.link.left)
-  }
-
+  // A whole that has no resemblance between groups is a single group.
+  linked = links.keys().sorted()
+  chains =
+    linked.map(at => Chain { whole: wholes[at], groups: groups[at], resemblances: links[at] })
+  proof finds_every_chain(chains, linked, wholes, whole_of, assembly)
   chains
+}
+
+// Files each item under the position of the whole that has its fragment.
+fn by_whole<T: Copy + Equal>(
+  items: [T],
+  fragment: fn(T) -> Size,
+  whole_of: Map<Size, Size>,
+) -> Map<Size, List<T>> {
+  claim every item in items { whole_of.get(fragment(item)) is some(at) and result.has(at) }
+  claim every at, filed in result {
+    filed.size > 0 and identical(filed, items.filter(item => whole_of.get(fragment(item)) == at))
+  }
+
+  items.group_by(item => whole_of[fragment(item)])
 }
 
 // Returns each chain taken whole, and each group that's in no chain.
@@ -176,24 +142,6 @@ pub fn pots_in(assembly: Assembly, chains: [Chain]) -> List<Pot> {
   probable = chains.filter(chain => not chain.is_doubtful()).map(chain => chain.whole)
   pot_of = cluster_positions(probable)
   others = assembly.groups.filter(group => not pot_of.has(group.members[0]))
-  prove every pot in probable {
-    any chain in chains { not chain.is_doubtful() and chain.whole == pot }
-  }
-
-  prove every pot in probable { is_taken_whole(pot, assembly) }
-  prove every group in assembly.groups {
-    others.has(group) == every pot in probable { not pot.members.has(group.members[0]) }
-  }
-
-  prove every chain in chains {
-    every group in assembly.groups {
-      chain.groups.has(group) == chain.whole.members.has(group.members[0])
-    }
-  }
-
-  prove are_disjoint(others)
-
-  prove are_disjoint(probable + others) by { stay_disjoint(probable, others) }
-
+  proof finds_every_pot(probable, others, pot_of, chains, assembly)
   probable + others
 }
