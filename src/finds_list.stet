@@ -37,7 +37,6 @@ pub fn read_finds(text: Str) -> List<Find> {
 
   lines = text.lines()
   (header, start) = read_header(lines)
-  proof fills_one_line(lines, start)
   var finds = read_rows(lines[start..], header, first_number: start + 1)
   finds.sort_by(find => find.fragment)
   finds

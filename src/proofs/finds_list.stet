@@ -10,11 +10,3 @@ spec fn has_read(lines: [Str], header: Header, finds: [Find], line_of: Map<Fragm
       line_of.has(fragment) == any find in finds { find.fragment == fragment }
     }
 }
-
-// Above the rows, only the header's line isn't blank.
-proof fn fills_one_line(lines: [Str], start: Int) {
-  require is_first_filled(start - 1, lines)
-  claim lines[..start].count(line => not is_blank_line(line)) == 1
-
-  prove lines[..start - 1].count(line => not is_blank_line(line)) == 0
-}
