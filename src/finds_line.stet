@@ -76,6 +76,15 @@ pub fn Header.of(cells: [Text]) -> Header {
 pub fn Header.read_line(self, line: Str) -> Find? {
   claim if succeeds { (result is none) == is_blank_line(line) }
 
+  // **The find is that of the line's own cells,** and only they can have it refused.
+  claim if succeeds and result is some(find) {
+    filled_cells(line) returns some(cells) and @read_row(cells) returns own and find == own
+  }
+
+  claim if fails and filled_cells(line) returns filled {
+    filled is some(cells) and not (@read_row(cells) returns _)
+  }
+
   @read_row(try filled_cells(line))
 }
 
