@@ -17,5 +17,14 @@ expect_report vessels.txt vessels
 expect_report vessels-min-fragments-3.txt vessels --min-fragments 3
 expect_report pots.txt pots
 
+# README.md shows both input files and the first report, as they are.
+readme=$(cat "$example/../README.md")
+for file in finds.csv notes.txt vessels.txt; do
+    case $readme in
+        *"$(sed 's/^./    &/' "$example/$file")"*) ;;
+        *) echo "README.md doesn't show $file" >&2; exit 1 ;;
+    esac
+done
+
 # Python's examples in the module's own documentation have to stay true too.
 python3 -B -m doctest "$example/../python/join_notes.py"
