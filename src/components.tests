@@ -1,13 +1,4 @@
-import ./fixtures { entries_of, finds_of }
-import ./links { links_between }
-import ./refusal { Refusal }
-
-fn links_of(notes: Str) -> List<Link> {
-  links_between(
-    finds_of(["1.0,,,", "1.1,,,", "1.2,,,", "1.3,,,", "1.4,,,"]),
-    entries_of(notes.lines()),
-  )
-}
+import ./links { links_of }
 
 fn members_of(notes: Str) -> Text {
   "{gather(5, links_of(notes)).map(component => component.members)}"
@@ -25,14 +16,4 @@ test "nothing but a join merges components, and nothing parts them" {
 test "a component has the statements between its members, in order" {
   components = gather(5, links_of("1.0 ! .2\n1.2 + .1\n1.1 ~ .3\n1.3 + .4\n1.1 + .0"))
   expect components.map(component => component.links.map(link => link.line)) == [[1, 2, 5], [4]]
-}
-
-test "a statement has to be about two listed fragments" {
-  expect links_of("1.0 + .9 + .1\n1.2 ~ .2") fails Refusal {
-    cause: :bad_input,
-    messages: [
-      "notes line 1: 1.9 isn't in the finds list",
-      "notes line 2: 1.2 is on both sides of a sign",
-    ],
-  }
 }
