@@ -163,17 +163,17 @@ crash, or running out of memory.
   statement about an unlisted fragment or about a fragment and itself.
 - **Each fragment is in exactly one group.** Two share a group exactly when standing joins connect
   them. A retracted statement has no effect on the groups, resemblances, chains, pots or counts.
-- **Nothing is missed or made up** among the flagged vessels, the resemblances between groups, the
-  contradictions, the linked layers, the chains and the pots, as this page and NOTES.md define them.
+- **The rules on this page and in NOTES.md are followed exactly** in working out the flagged
+  vessels, the resemblances between groups, the contradictions, linked layers, chains and pots.
 - **Each count has every fragment, its rim and every pot once,** in the right row, and adds up to
   the total.
 - **`--min-fragments` leaves out just what's described above.** The groups that remain are as in the
   full report, and add up to the whole finds list with those that are left out. Left out is printed
-  exactly when the option is given.
-- **`vessels` prints each fragment that remains once,** under its own group, and marks just the
-  flagged vessels there.
-- **Both reports print every flagged vessel** under Contradictions, with each join that formed it
-  and that join's line, and say so if it has more than one full rim.
+  exactly when the option is given, and says `none` exactly when every group remains.
+- **Vessels and Unjoined fragments name each remaining fragment once,** under its own group, and
+  just the flagged vessels are marked there.
+- **Contradictions has every flagged vessel,** with each join that formed it and that join's line,
+  and says so if it has more than one full rim. `pots` prints the same section as plain `vessels`.
 - **Once a report is printed, the exit code is 1** if it lists a contradiction or a doubtful chain,
   and otherwise 0.
 
