@@ -163,8 +163,8 @@ crash, or running out of memory.
   statement about an unlisted fragment or about a fragment and itself.
 - **Each fragment is in exactly one group.** Two share a group exactly when standing joins connect
   them. A retracted statement has no effect on the groups, resemblances, chains, pots or counts.
-- **The rules on this page and in NOTES.md are followed exactly** in working out the flagged
-  vessels, the resemblances between groups, the contradictions, linked layers, chains and pots.
+- **It works out just the right** flagged vessels, resemblances between groups, contradictions,
+  linked layers, chains and pots, as this page and NOTES.md define them, and misses none.
 - **Each count has every fragment, its rim and every pot once,** in the right row, and adds up to
   the total.
 - **`--min-fragments` leaves out just what's described above.** The groups that remain are as in the
